@@ -1,0 +1,46 @@
+import ./samples { slight }
+
+test "a swallowed remark fills its own éclair, and a spoken one fills none" {
+  var ledger = Ledger()
+  ledger.swallow(slight(:bastien, :stealing, 3), :monday)
+  ledger.speak(slight(:odile, :blaming, 4), :monday)
+  ledger.swallow(slight(:mimi, :rushing, 2), :monday)
+  expect Subject.all.map(subject => ledger.filling(subject)) == [3, 0, 2, 0]
+}
+
+test "similar complaints merge, whoever caused them" {
+  var ledger = Ledger()
+  ledger.swallow(slight(:bastien, :stealing, 3), :monday)
+  ledger.swallow(slight(:bastien, :blaming, 1), :monday)
+  ledger.swallow(slight(:mimi, :stealing, 2), :tuesday)
+  expect ledger.lumps(:credit).map(lump => lump.units()) == [5, 1]
+  expect ledger.lumps(:credit)[0].remarks.map(remark => remark.id) == [0, 2]
+  expect ledger.lumps(:bench).is_empty()
+}
+
+test "an éclair holds eight units, and is overfull at nine" {
+  var ledger = Ledger()
+  for _ in 0..2 { ledger.swallow(slight(:pim, :dumping, 4), :monday) }
+  expect not ledger.is_overfull(:bench)
+  ledger.swallow(slight(:pim, :borrowing, 1), :monday)
+  expect ledger.is_overfull(:bench)
+}
+
+test "a lone complaint hardens as the nights pass" {
+  var ledger = Ledger()
+  ledger.swallow(slight(:pim, :dumping, 1), :tuesday)
+  lump = ledger.lumps(:bench)[0]
+  expect lump.hardness(:wednesday) == :particular
+  expect lump.hardness(:thursday) == :habitual
+  expect lump.hardness(:friday) == :habitual
+  expect lump.hardness(:saturday) == :sweeping
+}
+
+test "a complaint hardens sooner in company" {
+  var ledger = Ledger()
+  ledger.swallow(slight(:pim, :dumping, 1), :monday)
+  ledger.swallow(slight(:mimi, :dumping, 1), :tuesday)
+  expect ledger.lumps(:bench)[0].hardness(:tuesday) == :habitual
+  ledger.swallow(slight(:mimi, :dumping, 1), :wednesday)
+  expect ledger.lumps(:bench)[0].hardness(:wednesday) == :sweeping
+}
