@@ -1,15 +1,26 @@
 // The record of every retort of the week. The éclairs are worked out from it, and hold nothing of
 // their own, so they can't disagree with it.
-import ./kitchen { Day, Gripe, Slight, Subject }
+import ./kitchen { Day, Person, Slight, Subject }
 import ./lump { Lump, Remark, merge }
+import ./outburst { Outburst }
 
 // An éclair with more units than this is overfull.
 pub const capacity = 8
 
-pub type Ledger { pub readonly remarks: List<Remark> }
+pub type Ledger { pub readonly remarks: List<Remark>, pub readonly outbursts: List<Outburst> }
   claim every id, remark in @remarks { remark.id == id }
+  // Every accusation is made of remarks that were being held. Each one's entry names that outburst
+  // as its only fate, so it wasn't also spoken, confided or part of another outburst.
+  claim every number, outburst in @outbursts {
+    every accusation in outburst.accusations {
+      not accusation.remarks.is_empty() and every remark in accusation.remarks {
+        is_inside(remark, outburst.subject)
+          and @remarks.get(remark.id) == Remark { ..remark, fate: :burst(number) }
+      }
+    }
+  }
 
-pub fn Ledger.new() -> Ledger { Ledger { remarks: [] } }
+pub fn Ledger.new() -> Ledger { Ledger { remarks: [], outbursts: [] } }
 
 fn is_inside(remark: Remark, subject: Subject) -> Bool {
   remark.fate == :held and remark.slight.gripe.subject == subject
@@ -48,4 +59,46 @@ pub fn Ledger.swallow(edit self, slight: Slight, day: Day) {
   }
 
   @remarks.push(Remark { id: @remarks.size, day, slight, fate: :held })
+}
+
+// Lets one held remark out, and returns false if there's no such remark.
+pub fn Ledger.confide(edit self, id: Int) -> Bool {
+  claim result == ((old @remarks).get(id)?.fate == :held)
+  claim @remarks.size == old @remarks.size and @outbursts == old @outbursts
+  claim every at, remark in old @remarks {
+    @remarks[at]
+      == (if result and at == id { Remark { ..remark, fate: :confided } } else { remark })
+  }
+
+  if @remarks.get(id)?.fate != :held { return false }
+  @remarks[id].fate = :confided
+  true
+}
+
+// Empties an éclair at the listener.
+pub fn Ledger.burst(edit self, subject: Subject, listener: Person, day: Day) -> Outburst {
+  proved require @is_overfull(subject)
+  claim result.subject == subject and result.listener == listener and result.day == day
+  claim @outbursts == old @outbursts + [result]
+
+  // Every unit comes out, and no other remark is disturbed.
+  claim result.units() == (old self).filling(subject) and @filling(subject) == 0
+  claim @remarks.size == old @remarks.size
+  claim every id, remark in old @remarks {
+    @remarks[id]
+      == (if is_inside(remark, subject) {
+        Remark { ..remark, fate: :burst(old @outbursts.size) }
+      } else {
+        remark
+      })
+  }
+
+  outburst = Outburst { day, subject, listener, accusations: @lumps(subject) }
+  number = @outbursts.size
+  for edit remark in @remarks {
+    if is_inside(remark, subject) { remark.fate = :burst(number) }
+  }
+
+  @outbursts.push(outburst)
+  outburst
 }

@@ -44,3 +44,31 @@ test "a complaint hardens sooner in company" {
   ledger.swallow(slight(:mimi, :dumping, 1), :wednesday)
   expect ledger.lumps(:bench)[0].hardness(:wednesday) == :sweeping
 }
+
+test "a quiet word lets out one remark, once" {
+  var ledger = Ledger()
+  ledger.swallow(slight(:pim, :dumping, 3), :monday)
+  ledger.swallow(slight(:pim, :dumping, 2), :monday)
+  ledger.speak(slight(:pim, :dumping, 1), :monday)
+  expect ledger.confide(0) and ledger.filling(:bench) == 2
+  for id in [0, 2, 3, -1] { expect not ledger.confide(id) }
+  expect ledger.filling(:bench) == 2
+}
+
+fn ids(outburst: Outburst) -> List<List<Int>> {
+  outburst.accusations.map(accusation => accusation.remarks.map(remark => remark.id))
+}
+
+test "a second outburst has nothing that was already aired" {
+  var ledger = Ledger()
+  for _ in 0..4 { ledger.swallow(slight(:pim, :dumping, 3), :monday) }
+  ledger.swallow(slight(:odile, :overtime, 2), :monday)
+  expect ledger.confide(1)
+  expect ids(ledger.burst(:bench, :mimi, :monday)) == [[0, 2, 3]]
+
+  ledger.swallow(slight(:pim, :borrowing, 4), :tuesday)
+  ledger.swallow(slight(:pim, :dumping, 4), :tuesday)
+  ledger.swallow(slight(:pim, :borrowing, 4), :tuesday)
+  expect ids(ledger.burst(:bench, :pim, :tuesday)) == [[5, 7], [6]]
+  expect Subject.all.map(subject => ledger.filling(subject)) == [0, 0, 2, 0]
+}

@@ -1,7 +1,9 @@
 // Remarks, and the lumps that they merge into inside an éclair.
 import ./kitchen { Day, Gripe, Slight }
 
-pub type Fate = spoken | held
+// A retort is spoken at once, or swallowed and held. A held one can later be aired, in a quiet word
+// or in an outburst, which is given by its place among the week's outbursts.
+pub type Fate = spoken | held | confided | burst(Int)
 
 // A retort that came to mind, and what has become of it.
 pub data Remark { key id: Int, day: Day, slight: Slight, fate: Fate }

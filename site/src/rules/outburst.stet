@@ -1,0 +1,61 @@
+// What comes out of a burst éclair, and how the listener judges it.
+import ./kitchen { Day, Person, Subject }
+import ./lump { Lump, Remark }
+
+// Each lump that was in the éclair becomes one accusation.
+pub data Outburst { day: Day, subject: Subject, listener: Person, accusations: List<Lump> }
+
+// A listener's judgment of one accusation.
+pub data Verdict {
+  owned: List<Remark>,
+  disowned: List<Remark>,
+  // Whether it said "always" about something that they did once, or never did.
+  is_overblown: Bool,
+}
+
+pub fn Outburst.units(self) -> Int { @accusations.sum(accusation => accusation.units()) }
+
+pub fn Outburst.verdict(self, accusation: Lump) -> Verdict {
+  // Listeners own up to all that they did, and to nothing that anyone else did.
+  claim every remark: Remark {
+    result.owned.has(remark)
+      == (accusation.remarks.has(remark) and remark.slight.culprit == @listener)
+  }
+
+  claim every remark: Remark {
+    result.disowned.has(remark)
+      == (accusation.remarks.has(remark) and remark.slight.culprit != @listener)
+  }
+
+  claim result.owned.size + result.disowned.size == accusation.remarks.size
+
+  var owned = List<Remark>(), disowned = List<Remark>()
+  for remark in accusation.remarks {
+    if remark.slight.culprit == @listener { owned.push(remark) } else { disowned.push(remark) }
+  }
+
+  is_overblown = accusation.hardness(@day) == :sweeping and owned.size < 2
+  Verdict { owned, disowned, is_overblown }
+}
+
+pub fn Verdict.goodwill(self) -> Int {
+  @owned.size - @disowned.size - (if @is_overblown { 1 } else { 0 })
+}
+
+// How much the listener's goodwill rises, or falls if this is negative.
+pub fn Outburst.goodwill(self) -> Int {
+  @accusations.sum(accusation => @verdict(accusation).goodwill())
+}
+
+// Nobody thanks you for blaming them for other people's doing, or holds the plain truth against
+// you.
+pub proof fn listeners_are_fair(outburst: Outburst, accusation: Lump) {
+  require not accusation.remarks.is_empty()
+  claim if accusation.remarks.all(remark => remark.slight.culprit != outburst.listener) {
+    outburst.verdict(accusation).goodwill() < 0
+  }
+
+  claim if accusation.remarks.all(remark => remark.slight.culprit == outburst.listener) {
+    outburst.verdict(accusation).goodwill() >= 0
+  }
+}
