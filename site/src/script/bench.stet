@@ -1,0 +1,155 @@
+// Slights about the apprentice's tools, and the half meter of marble that they live on.
+import ../rules/kitchen { Slight, Words }
+
+pub const slights: List<Slight> = [
+  Slight {
+    culprit: :pim,
+    gripe: :borrowing,
+    units: 3,
+    barb: 2,
+    words: Words {
+      matter: "the good whisk",
+      deed: "unblocked a drain with my good whisk",
+      setting: "Your good whisk was a present from your mother. It is down the drain.",
+      line: "It’s got lovely reach, this.",
+      retort: "So have I, Pim. Put it down.",
+      comeback: "I was going to rinse it.",
+      apology: "I’ve boiled it twice. I said sorry to it as well.",
+    },
+  },
+  Slight {
+    culprit: :pim,
+    gripe: :borrowing,
+    units: 2,
+    barb: 1,
+    words: Words {
+      matter: "the dry towel",
+      deed: "took my only dry towel",
+      setting: "You reach for your towel with a hot tray coming. Pim is wearing it.",
+      line: "Funny, there’s always a dry one on your hook.",
+      retort: "It’s not a spring, Pim. I put them there.",
+      comeback: "Oh. I thought that it was a lucky hook.",
+      apology: "I’ve hung two there. I’ll look at them, but that’s all.",
+    },
+  },
+  Slight {
+    culprit: :bastien,
+    gripe: :borrowing,
+    units: 3,
+    barb: 2,
+    words: Words {
+      matter: "the palette knife",
+      deed: "had my palette knife engraved with your initials",
+      setting: "Your palette knife has been missing for days. It’s back, with a monogram.",
+      line: "A tool chooses its master. It’s nobody’s fault.",
+      retort: "Does the B stand for Burglar?",
+      comeback: "It’s in italics. Burglars don’t use italics.",
+      apology: "The engraver thinks that he can turn a B into a fat J.",
+    },
+  },
+  Slight {
+    culprit: :mimi,
+    gripe: :borrowing,
+    units: 1,
+    barb: 1,
+    words: Words {
+      matter: "the tweezers",
+      deed: "did your eyebrows with my gold-leaf tweezers",
+      setting: "Your gold-leaf tweezers are by the till. Mimi’s eyebrows are glinting.",
+      line: "These are marvelous. Are they from the chemist?",
+      retort: "That’s eleven euros of eyebrow, Mimi.",
+      comeback: "And worth every cent, I’d have said.",
+      apology: "I’ve had so many compliments. But yes. I’ll buy my own.",
+    },
+  },
+  Slight {
+    culprit: :odile,
+    gripe: :borrowing,
+    units: 2,
+    barb: 3,
+    words: Words {
+      matter: "the sandwich",
+      deed: "ate my lunch and reviewed it",
+      setting: "You left a sandwich on your bench. Odile is finishing it.",
+      line: "Underseasoned. We will not be selling this.",
+      retort: "We weren’t selling it, Chef. We were looking forward to it.",
+      comeback: "Then you should look forward to more mustard.",
+      apology: "I forget that some food is just for eating. I owe you a lunch.",
+    },
+  },
+  Slight {
+    culprit: :pim,
+    gripe: :dumping,
+    units: 4,
+    barb: 2,
+    words: Words {
+      matter: "the wet pans",
+      deed: "stacked wet pans on my meringues",
+      setting: "Your meringues have been drying for six hours. Pim has found them a lid.",
+      line: "I ran out of rack. These white things are ever so absorbent.",
+      retort: "They were six hours of my life, and now they’re soup.",
+      comeback: "I’ll just go and stand by the bins for a bit.",
+      apology: "I didn’t know that they were finished. I’ll ask what things are.",
+    },
+  },
+  Slight {
+    culprit: :pim,
+    gripe: :dumping,
+    units: 2,
+    barb: 2,
+    words: Words {
+      matter: "the mop bucket",
+      deed: "parked the mop bucket where I stand",
+      setting: "You step up to your bench. Your left foot is suddenly warm.",
+      line: "Mind the bucket.",
+      retort: "That works better beforehand, Pim.",
+      comeback: "I did think it beforehand.",
+      apology: "I’ve chalked it a parking space. It’s over by the door.",
+    },
+  },
+  Slight {
+    culprit: :bastien,
+    gripe: :dumping,
+    units: 3,
+    barb: 1,
+    words: Words {
+      matter: "the chocolate",
+      deed: "tempered chocolate all over my bench and strolled off",
+      setting: "Your bench is under a thin, glossy, perfectly tempered sheet of chocolate.",
+      line: "I used yours, since mine was clean.",
+      retort: "I’ll chip it off and post it to you.",
+      comeback: "Do listen to the snap, though.",
+      apology: "I’ll scrape it. Somebody will have to show me the scraper.",
+    },
+  },
+  Slight {
+    culprit: :mimi,
+    gripe: :dumping,
+    units: 2,
+    barb: 2,
+    words: Words {
+      matter: "the coffee cups",
+      deed: "left seven coffee cups in my flour",
+      setting: "There are six half-drunk coffees on your bench. Here comes Mimi.",
+      line: "Just popping this here for one second, my love.",
+      retort: "Lovely. It can be with its family.",
+      comeback: "Well, I can’t leave them out front. It looks terrible.",
+      apology: "I come back here to stop smiling. I’ll take the cups with me.",
+    },
+  },
+  Slight {
+    culprit: :odile,
+    gripe: :dumping,
+    units: 3,
+    barb: 3,
+    words: Words {
+      matter: "the tax returns",
+      deed: "did your taxes on my puff pastry",
+      setting: "Nine years of receipts are laid out across your resting puff pastry.",
+      line: "Touch nothing. They are in order.",
+      retort: "They’re in butter, Chef.",
+      comeback: "So is everything that I own. Work around them.",
+      apology: "The office frightens me. It’s warmer by your bench.",
+    },
+  },
+]

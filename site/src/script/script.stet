@@ -1,0 +1,7 @@
+// Everything that can happen in the kitchen. Scenes are dealt in any order, so none of them may
+// mention another, or a day of the week.
+import ../rules/kitchen { Slight }
+import ./bench
+import ./credit
+
+pub const slights: List<Slight> = credit.slights + bench.slights

@@ -1,0 +1,19 @@
+import ../rules/kitchen { Day, Person }
+
+test "each slight is filed under its own subject" {
+  expect credit.slights.all(slight => slight.gripe.subject == :credit)
+  expect bench.slights.all(slight => slight.gripe.subject == :bench)
+}
+
+test "no two slights could be mistaken for each other" {
+  expect Set.of(slights.map(slight => slight.words.matter)).size == slights.size
+  expect Set.of(slights.map(slight => slight.words.deed)).size == slights.size
+  expect Set.of(slights.map(slight => slight.words.retort)).size == slights.size
+}
+
+test "a deed can be shouted at anybody, on any day" {
+  for slight in slights {
+    expect not Person.all.any(person => slight.words.deed.contains(person.label))
+    expect not Day.all.any(day => slight.words.deed.contains(day.label))
+  }
+}
