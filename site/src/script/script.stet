@@ -3,5 +3,7 @@
 import ../rules/kitchen { Slight }
 import ./bench
 import ./credit
+import ./hours
+import ./respect
 
-pub const slights: List<Slight> = credit.slights + bench.slights
+pub const slights: List<Slight> = credit.slights + bench.slights + hours.slights + respect.slights

@@ -3,6 +3,8 @@ import ../rules/kitchen { Day, Person }
 test "each slight is filed under its own subject" {
   expect credit.slights.all(slight => slight.gripe.subject == :credit)
   expect bench.slights.all(slight => slight.gripe.subject == :bench)
+  expect hours.slights.all(slight => slight.gripe.subject == :hours)
+  expect respect.slights.all(slight => slight.gripe.subject == :respect)
 }
 
 test "no two slights could be mistaken for each other" {

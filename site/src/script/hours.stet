@@ -1,0 +1,155 @@
+// Slights about the apprentice's time.
+import ../rules/kitchen { Slight, Words }
+
+pub const slights: List<Slight> = [
+  Slight {
+    culprit: :odile,
+    gripe: :overtime,
+    units: 3,
+    barb: 2,
+    words: Words {
+      matter: "the four o’clock start",
+      deed: "called me in at four to watch dough rise",
+      setting: "It is four in the morning. Odile sent for you. She points at a bowl.",
+      line: "Watch it. If it does anything, do not interfere.",
+      retort: "So the dough gets to rest.",
+      comeback: "The dough has a future in this business.",
+      apology: "I used to sit up with it alone. I wanted company. Come at six.",
+    },
+  },
+  Slight {
+    culprit: :odile,
+    gripe: :overtime,
+    units: 4,
+    barb: 3,
+    words: Words {
+      matter: "the birthday dinner",
+      deed: "kept me sorting almonds through my sister’s birthday",
+      setting: "Your coat is on. Your sister’s birthday dinner starts in twenty minutes.",
+      line: "These almonds are not all facing the same way.",
+      retort: "I have one sister, Chef. You have nine thousand almonds.",
+      comeback: "And not one of them has asked to leave early.",
+      apology: "I had a sister. I still do, I suppose. Take yours a cake.",
+    },
+  },
+  Slight {
+    culprit: :odile,
+    gripe: :overtime,
+    units: 2,
+    barb: 2,
+    words: Words {
+      matter: "the break",
+      deed: "counted my trip to the freezer as a break",
+      setting: "You ask about your break. Odile consults a small black book.",
+      line: "You had it. You were in the freezer for nearly two minutes.",
+      retort: "The door had shut, Chef. I was screaming.",
+      comeback: "How you spend it is your own affair.",
+      apology: "Twenty minutes, sitting down, at room temperature. I have noted it.",
+    },
+  },
+  Slight {
+    culprit: :bastien,
+    gripe: :overtime,
+    units: 3,
+    barb: 2,
+    words: Words {
+      matter: "the dentist",
+      deed: "left me to close up for a dentist who serves cocktails",
+      setting: "Bastien is leaving three hours early, in a silk shirt and a cloud of vetiver.",
+      line: "Dentist. You can close up, can’t you?",
+      retort: "Give my love to the dentist. That’s four times this month.",
+      comeback: "I have a great many teeth.",
+      apology: "She really is a dentist. It’s going badly. I’ll close tomorrow.",
+    },
+  },
+  Slight {
+    culprit: :pim,
+    gripe: :overtime,
+    units: 1,
+    barb: 2,
+    words: Words {
+      matter: "the last bus",
+      deed: "told me a dream until my last bus had gone",
+      setting: "Your last bus is at the stop. Pim is in the doorway, and fills it.",
+      line: "And then the horse was my uncle. No, wait. I’ve missed a bit.",
+      retort: "Does the horse go past my flat, Pim?",
+      comeback: "No. He doesn’t really go anywhere. That was the sad part.",
+      apology: "I’ll write them down, and you can have them on the bus.",
+    },
+  },
+  Slight {
+    culprit: :odile,
+    gripe: :rushing,
+    units: 3,
+    barb: 2,
+    words: Words {
+      matter: "the new menu",
+      deed: "changed the menu ten minutes before we opened",
+      setting: "Eighty apricot tarts are ready. The shop opens in ten minutes.",
+      line: "I have gone off apricots.",
+      retort: "Could you go off things the night before?",
+      comeback: "I can go off things at any time. Apprentices, for instance.",
+      apology: "They were good tarts. I ate three in the office, out of guilt.",
+    },
+  },
+  Slight {
+    culprit: :odile,
+    gripe: :rushing,
+    units: 2,
+    barb: 1,
+    words: Words {
+      matter: "the stopwatch",
+      deed: "stood behind me with a stopwatch",
+      setting: "You are piping rosettes. Something is ticking, just behind your ear.",
+      line: "Ignore me. Be natural. Eleven seconds.",
+      retort: "I’m faster when I’m not being defused.",
+      comeback: "Fourteen, with the remark.",
+      apology: "It was my father’s. It doesn’t even keep good time.",
+    },
+  },
+  Slight {
+    culprit: :mimi,
+    gripe: :rushing,
+    units: 4,
+    barb: 2,
+    words: Words {
+      matter: "the wedding tower",
+      deed: "promised a wedding tower in two hours without asking me",
+      setting: "Mimi puts her head around the door, wearing her smallest smile.",
+      line: "I’ve said yes to a teeny wedding. Three hundred choux. By two.",
+      retort: "Wonderful. Which hundred and fifty are you doing?",
+      comeback: "I do the saying yes! It’s very tiring!",
+      apology: "The bride cried, and I can’t bear it. I’ll ask you first.",
+    },
+  },
+  Slight {
+    culprit: :mimi,
+    gripe: :rushing,
+    units: 2,
+    barb: 1,
+    words: Words {
+      matter: "the lost ticket",
+      deed: "sat on an order for a week and then called it urgent",
+      setting: "Mimi has found an order in her cardigan. It has been through the wash.",
+      line: "This has just come in, and he’s outside.",
+      retort: "It’s come in at forty degrees, with a spin.",
+      comeback: "Well, it’s a very clean order.",
+      apology: "I’ve been through all my cardigans. There are only two more.",
+    },
+  },
+  Slight {
+    culprit: :mimi,
+    gripe: :rushing,
+    units: 1,
+    barb: 1,
+    words: Words {
+      matter: "the little bell",
+      deed: "rang a little bell at me",
+      setting: "Mimi has bought a little brass bell. You are four feet away.",
+      line: "Ting ting! Are the madeleines any nearer?",
+      retort: "They bake by heat, Mimi. Not by bell.",
+      comeback: "Ting, she said, sadly.",
+      apology: "I’ve put a marshmallow in it.",
+    },
+  },
+]

@@ -1,0 +1,155 @@
+// Slights about who the apprentice is, and what the apprentice already knows.
+import ../rules/kitchen { Slight, Words }
+
+pub const slights: List<Slight> = [
+  Slight {
+    culprit: :mimi,
+    gripe: :misnaming,
+    units: 2,
+    barb: 1,
+    words: Words {
+      matter: "the name badge",
+      deed: "made me a badge that says “Joan”",
+      setting: "Mimi has made you a name badge. It has glitter on it, and four letters.",
+      line: "There! Now nobody will forget you, Joan.",
+      retort: "It’s Jo. You had it, and then you kept going.",
+      comeback: "But I’ve laminated it.",
+      apology: "I’ve put a sticker over the end. It’s a bee. You’re Jo Bee.",
+    },
+  },
+  Slight {
+    culprit: :mimi,
+    gripe: :misnaming,
+    units: 3,
+    barb: 2,
+    words: Words {
+      matter: "the work experience",
+      deed: "introduced me to the mayor as the work experience",
+      setting: "The mayor is being shown around. You have been here for seven months.",
+      line: "And this is our little work experience, from the school.",
+      retort: "I have a pension plan, Mimi.",
+      comeback: "They teach them such long words now, Mr. Mayor.",
+      apology: "Seven months! I thought that you were several different people.",
+    },
+  },
+  Slight {
+    culprit: :odile,
+    gripe: :misnaming,
+    units: 4,
+    barb: 3,
+    words: Words {
+      matter: "the last apprentice",
+      deed: "called me by the last apprentice’s name",
+      setting: "Odile tastes your custard and, for the first time ever, almost smiles.",
+      line: "That is perfect. I am proud of you, Gérard.",
+      retort: "Gérard left in March, Chef. Through the window.",
+      comeback: "Gérard would never have brought that up.",
+      apology: "Jo. I do know. I try not to learn them, in case they leave.",
+    },
+  },
+  Slight {
+    culprit: :bastien,
+    gripe: :misnaming,
+    units: 2,
+    barb: 2,
+    words: Words {
+      matter: "the finger snap",
+      deed: "snapped your fingers in place of my name",
+      setting: "There is a clicking noise. It turns out to be addressed to you.",
+      line: "You. Thing. Apron. Sieve.",
+      retort: "It’s one syllable. It’s less work than the snap.",
+      comeback: "I am saving my voice for the ganache.",
+      apology: "Jo. There. It’s rather good, actually. Very efficient.",
+    },
+  },
+  Slight {
+    culprit: :pim,
+    gripe: :misnaming,
+    units: 1,
+    barb: 1,
+    words: Words {
+      matter: "the nickname",
+      deed: "got the milkman calling me Lumpy",
+      setting: "You made one bad béchamel, once, in your first week.",
+      line: "Morning, Lumpy! The milkman says hello, Lumpy.",
+      retort: "It was one sauce, Pim. Let it die.",
+      comeback: "I only give them to people I like.",
+      apology: "I’ll tell the milkman. He’ll have to tell the postman.",
+    },
+  },
+  Slight {
+    culprit: :bastien,
+    gripe: :patronizing,
+    units: 3,
+    barb: 1,
+    words: Words {
+      matter: "the egg lecture",
+      deed: "explained to me what an egg is",
+      setting: "You are separating your ninetieth egg. Bastien takes it out of your hand.",
+      line: "Now, this has two parts. Stop me if I go too fast.",
+      retort: "Is the yellow bit the one that went to college?",
+      comeback: "It’s called the yolk, and I was getting to it.",
+      apology: "Eggs are the only thing that I’m completely sure about.",
+    },
+  },
+  Slight {
+    culprit: :bastien,
+    gripe: :patronizing,
+    units: 2,
+    barb: 2,
+    words: Words {
+      matter: "the slow clap",
+      deed: "applauded me for turning on an oven",
+      setting: "You turn on the oven. Behind you, somebody begins to clap.",
+      line: "And all by yourself! Did everybody see?",
+      retort: "Stay for the encore. I’m putting your hat in it.",
+      comeback: "This hat was fitted in Lyon.",
+      apology: "I read that one should encourage the young. I may have skimmed.",
+    },
+  },
+  Slight {
+    culprit: :mimi,
+    gripe: :patronizing,
+    units: 2,
+    barb: 2,
+    words: Words {
+      matter: "the gold star",
+      deed: "stuck a gold star on my forehead",
+      setting: "You finish a twelve-layer opera cake. Something is pressed to your brow.",
+      line: "Who’s a clever sausage?",
+      retort: "The sausage has a diploma, Mimi.",
+      comeback: "Then the sausage won’t be wanting its star.",
+      apology: "I taught infants for eleven years. It comes up, like damp.",
+    },
+  },
+  Slight {
+    culprit: :mimi,
+    gripe: :patronizing,
+    units: 3,
+    barb: 3,
+    words: Words {
+      matter: "the real job",
+      deed: "asked me when I was getting a real job",
+      setting: "It is the eleventh hour of your shift. Mimi watches you, fondly.",
+      line: "It’s a lovely hobby. What do you want to do for a job?",
+      retort: "I thought that I might lean on a till.",
+      comeback: "I have a bad hip, and that till has been very good to me.",
+      apology: "My mother used to ask me that. I can’t think why I passed it on.",
+    },
+  },
+  Slight {
+    culprit: :odile,
+    gripe: :patronizing,
+    units: 3,
+    barb: 2,
+    words: Words {
+      matter: "the child’s knife",
+      deed: "gave me a plastic knife with a rabbit on it",
+      setting: "You ask to slice the strawberries. Odile unlocks a special drawer.",
+      line: "Begin with this one. The rabbit shows you which end to hold.",
+      retort: "Does the rabbit do references? I’m thinking of leaving.",
+      comeback: "The rabbit has been here longer than you.",
+      apology: "The last one lost a fingertip. I still dream of it. Take a real knife.",
+    },
+  },
+]
