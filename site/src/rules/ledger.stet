@@ -43,6 +43,13 @@ pub fn Ledger.lumps(self, subject: Subject) -> List<Lump> {
   merge(@inside(subject))
 }
 
+pub fn Ledger.all_lumps(self) -> List<Lump> { Subject.all.flat_map(subject => @lumps(subject)) }
+
+// The lump that a remark is in, or none if it isn't being held.
+pub fn Ledger.lump_with(self, id: Int) -> Lump? {
+  @all_lumps().first_where(lump => lump.remarks.any(remark => remark.id == id))
+}
+
 pub fn Ledger.speak(edit self, slight: Slight, day: Day) {
   claim @remarks == old @remarks + [Remark { id: old @remarks.size, day, slight, fate: :spoken }]
   claim every subject: Subject { @filling(subject) == (old self).filling(subject) }

@@ -19,10 +19,10 @@ fn first_week() -> Week {
       day(["lemon tart", "name badge", "butter order", "royal “we”"], "offcut", 4),
       day(["good whisk", "four o’clock start", "egg lecture", "dry towel"], "stool", 2),
       day(["new menu", "split custard", "wet pans", "stopwatch"], "daisy", 3),
-      day(["work experience", "dentist", "magazine", "child’s knife"], "nail varnish", 4),
+      day(["work experience", "dentist", "magazine", "nickname"], "nail varnish", 4),
       day(["coffee cups", "wedding tower", "soufflé", "last apprentice"], "comment card", 4),
       day(["birthday dinner", "palette knife", "gold star", "lost ticket"], "cup of tea", 4),
-      day(["tax returns", "real job", "family recipe", "mop bucket"], "holds out a spoon", 4),
+      day(["tweezers", "real job", "family recipe", "mop bucket"], "holds out a spoon", 4),
     ],
   }
 }

@@ -1,0 +1,179 @@
+// A week in the kitchen, one move at a time.
+import ./kitchen { Day, Person, Slight, Subject }
+import ./ledger { Ledger }
+import ./lump { Hardness, Remark }
+import ./outburst { Outburst }
+import ./week { Kindness, Scene, Week }
+
+pub const starting_goodwill = 5
+pub const kindness_goodwill = 1
+
+pub type Move = carry_on | speak | swallow | confide(id: Int)
+
+pub type Phase =
+  | morning
+  | choosing(Slight)
+  | spoke(Slight)
+  | swallowed(Slight)
+  | kindness(Kindness)
+  // Somebody has touched an overfull éclair, and nothing can stop it now.
+  | brink(listener: Person, subject: Subject)
+  | tirade(Outburst)
+  | reckoning(Outburst)
+  | evening
+  | confided(slight: Slight, hardness: Hardness)
+  | dismissed(Person)
+  | survived
+
+pub type Game {
+  week: Week,
+  pub readonly day: Day = :monday,
+  // How many of today's scenes are over.
+  pub readonly position: Size = 0,
+  pub readonly phase: Phase = :morning,
+  pub readonly ledger: Ledger = Ledger(),
+  goodwill_earned: Map<Person, Int> = Map(),
+}
+  // An éclair bursts only if it's overfull, and nobody gets past one that is.
+  claim match @phase {
+    :brink(_, subject) => @ledger.is_overfull(subject)
+    :choosing(slight) => not @ledger.is_overfull(slight.gripe.subject)
+    :kindness(kindness) => not @ledger.is_overfull(kindness.subject)
+    else => true
+  }
+
+pub fn Game.new(week: Week) -> Game { Game { week } }
+
+pub fn Game.scenes(self) -> [Scene] { @week.scenes(@day) }
+
+// This is none in the evening.
+pub fn Game.scene(self) -> Scene? { @scenes().get(@position) }
+
+pub fn Game.goodwill(self, person: Person) -> Int {
+  starting_goodwill + (@goodwill_earned.get(person) else 0)
+}
+
+// Somebody who has no goodwill left, which ends the apprenticeship.
+pub fn Game.enemy(self) -> Person? { Person.all.first_where(person => @goodwill(person) <= 0) }
+
+pub fn Game.is_over(self) -> Bool { @phase is :dismissed(_) | :survived }
+
+// A complaint is best raised while it's still about one thing.
+pub table quiet_word_goodwill(hardness: Hardness) -> Int {
+  :particular => 1
+  :habitual   => 0
+  :sweeping   => -1
+}
+
+// Returns false if the move can't be made now.
+pub fn Game.play(edit self, move: Move) -> Bool {
+  claim result or identical(self, old self)
+
+  // A remark is never lost or rewritten, and one that's out stays out.
+  claim @ledger.remarks.size >= old @ledger.remarks.size
+  claim every id, remark in old @ledger.remarks {
+    @ledger.remarks[id].slight == remark.slight
+      and (remark.fate == :held or @ledger.remarks[id] == remark)
+  }
+
+  // Nothing gets into an éclair unless the player swallows it.
+  claim every id in old @ledger.remarks.size..@ledger.remarks.size {
+    old @phase == :choosing(@ledger.remarks[id].slight)
+      and @ledger.remarks[id].fate == (if move == :swallow { :held } else { :spoken })
+  }
+
+  // The brink always leads to an outburst, at that listener, and nothing else leads to one.
+  claim if result and old @phase is :brink(listener, subject) {
+    @phase is :tirade(outburst)
+      and outburst.listener == listener
+      and outburst.subject == subject
+      and @ledger.outbursts == old @ledger.outbursts + [outburst]
+  } else {
+    @ledger.outbursts == old @ledger.outbursts
+  }
+
+  match (copy @phase, move) {
+    (:morning, :carry_on) => @begin_scene()
+    (:choosing(slight), :speak) => @speak(slight)
+    (:choosing(slight), :swallow) => @swallow(slight)
+    (:brink(listener, subject), :carry_on) =>
+      @phase = :tirade(@ledger.burst(subject, listener, @day))
+    (:tirade(outburst), :carry_on) => @hear_answer(outburst)
+    (:evening, :confide(id)) => return @confide(id)
+    (:spoke(_) | :swallowed(_) | :kindness(_) | :reckoning(_), :carry_on) => @move_on()
+    (:evening | :confided(..), :carry_on) => @move_on()
+    else => return false
+  }
+
+  true
+}
+
+fn Game.earn(edit self, person: Person, goodwill: Int) {
+  @goodwill_earned.get_or_insert(person, 0) += goodwill
+}
+
+fn Game.begin_scene(edit self) {
+  // An overfull éclair goes off at whoever touches its subject.
+  claim if @scene() is some(next) and @ledger.is_overfull(next.subject()) {
+    @phase == :brink(next.speaker(), next.subject())
+  }
+
+  match @scene() {
+    none => @phase = :evening
+    some(scene) if @ledger.is_overfull(scene.subject()) => {
+      @phase = :brink(scene.speaker(), scene.subject())
+    }
+    some(:slight(slight)) => @phase = :choosing(slight)
+    some(:kindness(kindness)) => {
+      @earn(kindness.friend, kindness_goodwill)
+      @phase = :kindness(kindness)
+    }
+  }
+}
+
+fn Game.speak(edit self, slight: Slight) {
+  @ledger.speak(slight, @day)
+  @phase = :spoke(slight)
+  @earn(slight.culprit, -slight.barb)
+}
+
+fn Game.swallow(edit self, slight: Slight) {
+  @ledger.swallow(slight, @day)
+  @phase = :swallowed(slight)
+}
+
+fn Game.hear_answer(edit self, outburst: Outburst) {
+  @earn(outburst.listener, outburst.goodwill())
+  @phase = :reckoning(outburst)
+}
+
+fn Game.confide(edit self, id: Int) -> Bool {
+  lump = @ledger.lump_with(id) else return false
+  slight = copy @ledger.remarks[id].slight
+
+  // Even a quiet word touches the subject, which is how a player can aim an outburst.
+  if @ledger.is_overfull(slight.gripe.subject) {
+    @phase = :brink(slight.culprit, slight.gripe.subject)
+    return true
+  }
+
+  if not @ledger.confide(id) { return false }
+  hardness = lump.hardness(@day)
+  @phase = :confided(slight, hardness)
+  @earn(slight.culprit, quiet_word_goodwill(hardness))
+  true
+}
+
+fn Game.move_on(edit self) {
+  if @enemy() is some(person) {
+    @phase = :dismissed(person)
+  } else if @scene() is some(scene) {
+    // An outburst ruins a kindness, but a slight that it interrupted still needs its answer.
+    if not (@phase is :reckoning(_) and scene is :slight(_)) { @position += 1 }
+    @begin_scene()
+  } else if Day.all.get(Int(@day) + 1) is some(tomorrow) {
+    (@day, @position, @phase) = (tomorrow, 0, :morning)
+  } else {
+    @phase = :survived
+  }
+}

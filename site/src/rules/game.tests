@@ -1,0 +1,88 @@
+import ./samples { slight }
+
+const theft = slight(:bastien, :stealing, 3)
+
+fn kindness(friend: Person, subject: Subject) -> Scene {
+  :kindness(Kindness { friend, subject, setting: "", line: "" })
+}
+
+// A game at its first scene, in a week where nothing happens after Monday.
+fn monday(scenes: List<Scene>) -> Game {
+  var game = Game(Week { days: [scenes, [], [], [], [], [], []] })
+  play(edit game, [:carry_on])
+  game
+}
+
+fn play(edit game: Game, moves: [Move]) {
+  for move in moves { expect game.play(move) }
+}
+
+// Bastien has overfilled the credit éclair, and the first of these scenes has begun.
+fn overfilled(later: List<Scene>) -> Game {
+  var game = monday(List.filled(3, Scene.slight(theft)) + later)
+  for _ in 0..3 { play(edit game, [:swallow, :carry_on]) }
+  game
+}
+
+test "speaking costs goodwill, swallowing doesn't, and a kindness earns some" {
+  var game = monday([:slight(theft), :slight(theft), kindness(:pim, :credit)])
+  play(edit game, [:speak, :carry_on, :swallow, :carry_on])
+  expect Person.all.map(person => game.goodwill(person)) == [5, 3, 5, 6]
+  expect game.ledger.filling(:credit) == 3
+}
+
+test "a retort has to be dealt with, and only once" {
+  var game = monday([:slight(theft)])
+  expect not game.play(:carry_on)
+  play(edit game, [:swallow])
+  expect not game.play(:swallow) and not game.play(:speak) and not game.play(:confide(0))
+}
+
+test "an overfull éclair waits for its subject, and bursts at whoever raises it" {
+  var game = overfilled([kindness(:mimi, :hours), kindness(:pim, :credit)])
+  expect game.phase is :kindness(_)
+  play(edit game, [:carry_on])
+  expect game.phase == :brink(:pim, :credit)
+  play(edit game, [:carry_on, :carry_on, :carry_on])
+  expect game.phase == :evening and game.ledger.filling(:credit) == 0
+  expect Person.all.map(person => game.goodwill(person)) == [5, 5, 6, 2]
+}
+
+test "a slight that sets off an outburst can still be spoken or swallowed" {
+  blame = slight(:odile, :blaming, 2)
+  var game = overfilled([:slight(blame)])
+  expect not game.play(:swallow)
+  play(edit game, [:carry_on, :carry_on, :carry_on])
+  expect game.phase == :choosing(blame) and game.ledger.outbursts[0].units() == 9
+}
+
+test "a quiet word about an overfull éclair aims the outburst" {
+  var game = overfilled([])
+  play(edit game, [:confide(1), :carry_on, :carry_on, :carry_on])
+  expect game.goodwill(:bastien) == 8 and game.day == :tuesday and game.phase == :morning
+}
+
+test "a quiet word goes worse the longer it's put off, and there's one a night" {
+  for (nights, goodwill) in [(0, 6), (1, 6), (2, 5), (3, 5), (4, 4)] {
+    var game = monday([:slight(theft), :slight(slight(:pim, :dumping, 1))])
+    play(edit game, [:swallow, :carry_on, :swallow, :carry_on])
+    for _ in 0..nights { play(edit game, [:carry_on, :carry_on]) }
+    play(edit game, [:confide(0)])
+    expect game.goodwill(:bastien) == goodwill and game.ledger.filling(:credit) == 0
+    expect not game.play(:confide(1))
+  }
+}
+
+test "the week ends early when somebody has no goodwill left" {
+  var game = monday(List.filled(4, Scene.slight(theft)))
+  for _ in 0..3 { play(edit game, [:speak, :carry_on]) }
+  expect game.phase == :dismissed(:bastien) and not game.play(:carry_on)
+}
+
+test "the week is survived after Sunday evening" {
+  var game = monday([])
+  for _ in 0..12 { play(edit game, [:carry_on]) }
+  expect game.day == :sunday and game.phase == :evening
+  play(edit game, [:carry_on])
+  expect game.phase == :survived and not game.play(:carry_on)
+}
