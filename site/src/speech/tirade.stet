@@ -1,0 +1,103 @@
+// Composes the apprentice's speech. Only the words that join it up are stock. Each charge comes
+// from a lump, and each piece of evidence from a remark in that lump.
+import ../rules/kitchen { Day, Gripe, Subject }
+import ../rules/lump { Lump }
+import ../rules/outburst { Outburst }
+import ./prose { capitalized, listed }
+
+pub data Tirade { opening: Text, passages: List<Passage>, closing: Text }
+
+// One accusation. It ends with the retort that was hardest to swallow.
+pub data Passage { lead_in: Text, charge: Text, evidence: Text, retort: Text }
+
+pub fn compose(outburst: Outburst) -> Tirade {
+  // The speech has a passage for each accusation, and no others.
+  claim result.passages.size == outburst.accusations.size
+
+  var passages = List<Passage>()
+  for at, lump in outburst.accusations {
+    heaviest = lump.remarks.max_by(remark => remark.slight.units) else panic("a lump is empty")
+    passages.push(Passage {
+      lead_in: if at == 0 { "" } else { "And another thing!" },
+      charge: charge(lump, outburst.day),
+      evidence: evidence(lump, outburst.day),
+      retort: "{preamble(at)} “{heaviest.slight.words.retort}”",
+    })
+  }
+
+  Tirade { opening: opening(outburst.subject), passages, closing: closing(outburst.subject) }
+}
+
+// What a lump has come to mean. The harder it is, the less that has to do with what happened.
+pub fn charge(lump: Lump, today: Day) -> Text {
+  match lump.hardness(today) {
+    :particular => "I mind about {listed(lump.remarks.map(remark => remark.slight.words.matter))}."
+    :habitual => "You keep {habit(lump.gripe)}."
+    :sweeping => generalization(lump.gripe)
+  }
+}
+
+// The apprentice is past caring who did what, so every deed is put to the listener.
+fn evidence(lump: Lump, today: Day) -> Text {
+  var sentences = List<Text>()
+  for at, remark in lump.remarks {
+    is_same_day = at > 0 and lump.remarks[at - 1].day == remark.day
+    time = if is_same_day { "then" } else { day_name(remark.day, today) }
+    is_climax = at > 0 and at == lump.remarks.size - 1
+    deed = remark.slight.words.deed
+    sentences.push(
+      if is_climax { "And {time} you {deed}!" } else { "{capitalized(time)} you {deed}." }
+    )
+  }
+
+  sentences.join(" ")
+}
+
+fn day_name(day: Day, today: Day) -> Text {
+  match Int(today) - Int(day) {
+    0 => "today"
+    1 => "yesterday"
+    else => "on {day.label}"
+  }
+}
+
+table preamble(passage: Int) -> Str {
+  0    => "Do you know what I nearly said?"
+  else => "And did I say this? I did not:"
+}
+
+table habit(gripe: Gripe) -> Str {
+  :stealing    => "taking the credit for my work"
+  :blaming     => "handing me your mistakes"
+  :borrowing   => "helping yourself to my things"
+  :dumping     => "leaving your mess with me"
+  :overtime    => "spending my time for me"
+  :rushing     => "making your hurry my problem"
+  :misnaming   => "forgetting who I am"
+  :patronizing => "talking down to me"
+}
+
+table generalization(gripe: Gripe) -> Str {
+  :stealing    => "You steal EVERYTHING I make!"
+  :blaming     => "You ALWAYS make it my fault!"
+  :borrowing   => "You take EVERYTHING I own!"
+  :dumping     => "You ALWAYS treat me like a bin!"
+  :overtime    => "You NEVER let me have a life!"
+  :rushing     => "You ALWAYS want it yesterday!"
+  :misnaming   => "You have NEVER known who I am!"
+  :patronizing => "You ALWAYS treat me like a child!"
+}
+
+table opening(subject: Subject) -> Str {
+  :credit  => "Oh, are we discussing who did what? Good. Let’s."
+  :bench   => "Step away from the bench. No. Further."
+  :hours   => "Have you got a minute? Of course you have. It’s one of mine."
+  :respect => "Look at me. No, at me. The one inside the apron."
+}
+
+table closing(subject: Subject) -> Str {
+  :credit  => "And this speech is MINE, in case you were thinking of using it."
+  :bench   => "It is HALF A METER of MARBLE, and it is ALL I HAVE."
+  :hours   => "And NO, this does NOT count as my break."
+  :respect => "My name is JO. There will be a TEST."
+}

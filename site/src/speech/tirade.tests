@@ -1,0 +1,25 @@
+import ../rules/samples { credit_outburst }
+
+test "a tirade is built from the remarks that were swallowed" {
+  expect compose(credit_outburst(:pim, :wednesday)).passages == [
+    Passage {
+      lead_in: "",
+      charge: "You steal EVERYTHING I make!",
+      evidence: "On Monday you did the tart. Then you did the window. And today you did the glaze!",
+      retort: "Do you know what I nearly said? “Not the glaze.”",
+    },
+    Passage {
+      lead_in: "And another thing!",
+      charge: "I mind about the order.",
+      evidence: "Yesterday you did the order.",
+      retort: "And did I say this? I did not: “Not the order.”",
+    },
+  ]
+}
+
+test "a particular complaint turns into a sweeping one" {
+  blame = credit_outburst(:pim, :wednesday).accusations[1]
+  expect charge(blame, :wednesday) == "I mind about the order."
+  expect charge(blame, :thursday) == "You keep handing me your mistakes."
+  expect charge(blame, :saturday) == "You ALWAYS make it my fault!"
+}
