@@ -19,7 +19,10 @@ pub fn points(outburst: Outburst) -> List<Point> {
   claim result.sum(point => point.goodwill) == outburst.goodwill()
 
   var owned = List<Remark>(), disowned = List<Remark>(), quotes = List<Text>()
-  for accusation in outburst.accusations {
+  for at, accusation in outburst.accusations {
+    invariant owned.size - disowned.size - quotes.size
+      == outburst.accusations[..at].sum(heard => outburst.verdict(heard).goodwill())
+
     verdict = outburst.verdict(accusation)
     owned.extend(verdict.owned)
     disowned.extend(verdict.disowned)
