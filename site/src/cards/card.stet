@@ -1,0 +1,22 @@
+// The card in the middle of the kitchen, which tells the story and offers the next move.
+import ../rules/game { Game }
+import ./parts { CarryOn }
+import ./scenes
+
+pub view Card(game: Game) {
+  // Each new card takes the focus, so that a screen reader starts from its top.
+  <section class="story" aria-label="What’s happening" tabindex="-1" autofocus>
+    match game.phase {
+      :morning => <scenes.Morning game={game}/>
+      :choosing(slight) => <scenes.Choosing
+        slight={slight}
+        ledger={game.ledger}
+        goodwill={game.goodwill(slight.culprit)}
+      />
+      :spoke(slight) => <scenes.Spoke slight={slight}/>
+      :swallowed(slight) => <scenes.Swallowed slight={slight} game={game}/>
+      :kindness(kindness) => <scenes.Kind kindness={kindness}/>
+      else => <CarryOn/>
+    }
+  </section>
+}

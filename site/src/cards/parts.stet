@@ -1,0 +1,28 @@
+// The pieces that cards are made from.
+import ../rules/game { Move }
+import ../rules/kitchen { Person }
+import ../speech/prose { signed }
+import ../state
+
+// The second half of a double click would land on the next card, unread, so it's ignored.
+pub view MoveButton(move: Move, children: view(), ...button) {
+  <button type="button" on.click={if event.click_count < 2 { state.play(move) }} ...>
+    children()
+  </button>
+}
+
+pub view CarryOn(label: Str = "Carry on") {
+  <MoveButton move={:carry_on} class="primary carry-on">{label}</MoveButton>
+}
+
+pub view Line(speaker: Person, text: Str) {
+  <p class="line {speaker.name}"><b class="caption">{speaker.label}</b> <q>{text}</q></p>
+}
+
+pub view OwnLine(text: Str) {
+  <p class="line own"><b class="caption">"You"</b> <q>{text}</q></p>
+}
+
+pub view Change(person: Person, goodwill: Int) {
+  <p class="change" class.loss={goodwill < 0}>"{signed(goodwill)} goodwill with {person.label}"</p>
+}
