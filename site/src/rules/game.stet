@@ -49,6 +49,11 @@ pub fn Game.scenes(self) -> [Scene] { @week.scenes(@day) }
 // This is none in the evening.
 pub fn Game.scene(self) -> Scene? { @scenes().get(@position) }
 
+// The outburst that's being delivered or answered now.
+pub fn Game.outburst(self) -> Outburst? {
+  if @phase is :tirade(outburst) | :reckoning(outburst) { outburst } else { none }
+}
+
 pub fn Game.goodwill(self, person: Person) -> Int {
   starting_goodwill + (@goodwill_earned.get(person) else 0)
 }
