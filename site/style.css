@@ -28,6 +28,9 @@ body { color: var(--ink); background: #f3efe9 }
 .hours { --glaze: #b8742f }
 .respect { --glaze: #dd5580 }
 
+.inked { color: var(--ink); stroke: var(--ink); stroke-width: 3; stroke-linecap: round; stroke-linejoin: round }
+.portrait { flex: none; width: 2.6rem; background: var(--flavor); border: 2px solid var(--ink); border-radius: 50% }
+
 .caption {
   display: block;
   font: 700 0.6875rem/1.5 var(--font-label);

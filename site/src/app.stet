@@ -1,11 +1,13 @@
 import ./cards/card { Card }
 import ./counter { Counter }
+import ./stage { Stage }
 import ./state
 
 view Page() {
   <main class="light">
-    <h1>"Everything You Didn’t Say"</h1>
-    <Card key={state.moves_made} game={state.current}/>
+    <div class="wall" class.night={state.current.scene() is none}>
+      <Stage game={state.current}><Card key={state.moves_made} game={state.current}/></Stage>
+    </div>
     <Counter game={state.current}/>
   </main>
 }

@@ -30,6 +30,8 @@ pub fn Ledger.filling(self, subject: Subject) -> Int {
   @remarks.sum(remark => if is_inside(remark, subject) { remark.slight.units } else { 0 })
 }
 
+pub fn Ledger.total_filling(self) -> Int { Subject.all.sum(subject => @filling(subject)) }
+
 pub fn Ledger.is_overfull(self, subject: Subject) -> Bool { @filling(subject) > capacity }
 
 fn Ledger.inside(self, subject: Subject) -> List<Remark> {

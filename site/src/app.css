@@ -1,0 +1,11 @@
+main { display: flex; flex-direction: column; min-height: 100dvh; overflow: clip; color: var(--ink) }
+
+.wall {
+  flex: 1;
+  display: flex;
+  flex-direction: column;
+  background: #d3e6dc url(/tiles.svg);
+  transition: background-color 1s;
+}
+
+.night { background-color: #8fa6b4 }

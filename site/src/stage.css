@@ -1,0 +1,42 @@
+.stage {
+  flex: 1;
+  display: grid;
+  grid-template-columns: minmax(0, 17rem) minmax(27rem, 39rem) minmax(0, 17rem);
+  justify-content: center;
+  gap: 0 1.5rem;
+  padding-inline: 1rem;
+}
+
+.middle { z-index: 1; align-self: center; padding-block: 0.75rem 1.25rem }
+.wing { position: relative; display: flex; align-items: end; justify-content: center }
+.wing :global(.fixture) { position: absolute; top: 0.75rem; width: 88%; opacity: 0.75 }
+.wing :global(.figure) { position: relative; width: 92%; overflow: visible }
+.visitor { animation: enter 0.4s ease-out }
+.you { transform-origin: bottom }
+.gulping { animation: gulp 0.6s }
+.shouting { animation: rant 0.25s 12 }
+
+.nameplate {
+  position: absolute;
+  bottom: -0.7rem;
+  z-index: 1;
+  margin: 0;
+  padding: 0.1rem 0.7rem;
+  font: 0.8125rem/1.4 var(--font-label);
+  white-space: nowrap;
+  background: var(--flavor);
+  border: 2px solid var(--ink);
+  border-radius: 1rem;
+}
+
+@keyframes enter { from { opacity: 0; translate: 3rem 0 } }
+@keyframes gulp { 40% { scale: 1.06 0.93 } 70% { scale: 0.98 1.03 } }
+@keyframes rant { 50% { rotate: 2deg; scale: 1.04 } }
+
+@media (max-width: 52rem) {
+  .stage { grid-template-columns: repeat(2, minmax(0, 1fr)); align-content: start; padding-inline: 0.6rem }
+  .middle { grid-area: 2 / 1 / 3 / 3; padding-top: 0 }
+  .wing :global(.figure) { width: 6rem }
+  .wing :global(.fixture) { width: 8.5rem; top: 0.4rem }
+  .nameplate { z-index: 2; font-size: 0.6875rem }
+}

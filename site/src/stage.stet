@@ -1,0 +1,56 @@
+// The kitchen: the apprentice on the left, whoever is talking on the right, and the card between.
+import ./drawing/face { Mood }
+import ./drawing/people { Apprentice, Coworker, Figure }
+import ./drawing/room { Pans, Skylight }
+import ./rules/game { Game, Phase }
+import ./rules/kitchen { Person }
+
+pub view Stage(game: Game, children: view()) {
+  own = own_mood(game.phase)
+
+  <div class="stage">
+    <div class="wing">
+      <Skylight hour={game.position}/>
+      <Figure label="You, looking {own.name}" class="you {own.name}">
+        <Apprentice mood={own} units={game.ledger.total_filling()}/>
+      </Figure>
+    </div>
+    <div class="middle">children()</div>
+    <div class="wing">
+      <Pans/>
+      if visitor(game.phase) is some((person, mood)) {
+        <Figure key={person} label="{person.label}, looking {mood.name}" class="visitor">
+          <Coworker person={person} mood={mood}/>
+        </Figure>
+        <p class="nameplate {person.name}"><b>{person.label}</b>", {person.job}"</p>
+      }
+    </div>
+  </div>
+}
+
+table own_mood(phase: Phase) -> Mood {
+  :morning or :evening                       => :calm
+  :choosing(_)                               => :cross
+  :spoke(_)                                  => :smug
+  :swallowed(_) or :brink(..)                => :gulping
+  :tirade(_)                                 => :shouting
+  :reckoning(_) or :dismissed(_)             => :sheepish
+  :kindness(_) or :confided(..) or :survived => :warm
+}
+
+fn visitor(phase: Phase) -> (Person, Mood)? {
+  match phase {
+    :morning => (:odile, :calm)
+    :choosing(slight) | :swallowed(slight) => (slight.culprit, :smug)
+    :spoke(slight) => (slight.culprit, :cross)
+    :kindness(kindness) => (kindness.friend, :warm)
+    :brink(listener, _) => (listener, :calm)
+    :tirade(outburst) => (outburst.listener, :shocked)
+    :reckoning(outburst) =>
+      (outburst.listener, if outburst.goodwill() < 0 { :cross } else { :sheepish })
+    :evening => none
+    :confided(slight, _) => (slight.culprit, :sheepish)
+    :dismissed(person) => (person, :cross)
+    :survived => (:odile, :warm)
+  }
+}
