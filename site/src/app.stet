@@ -1,11 +1,15 @@
 import ./cards/card { Card }
 import ./counter { Counter }
+import ./masthead { Masthead }
+import ./rail { Rail }
 import ./stage { Stage }
 import ./state
 
 view Page() {
   <main class="light">
+    <Masthead today={state.current.day}/>
     <div class="wall" class.night={state.current.scene() is none}>
+      <Rail game={state.current}/>
       <Stage game={state.current}><Card key={state.moves_made} game={state.current}/></Stage>
     </div>
     <Counter game={state.current}/>

@@ -9,7 +9,7 @@
 
 .middle { z-index: 1; align-self: center; padding-block: 0.75rem 1.25rem }
 .wing { position: relative; display: flex; align-items: end; justify-content: center }
-.wing :global(.fixture) { position: absolute; top: 0.75rem; width: 88%; opacity: 0.75 }
+.wing :global(.fixture) { position: absolute; top: 0.75rem; width: 80% }
 .wing :global(.figure) { position: relative; width: 92%; overflow: visible }
 .visitor { animation: enter 0.4s ease-out }
 .you { transform-origin: bottom }

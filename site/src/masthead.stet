@@ -1,0 +1,18 @@
+// The shop's sign, with the days of the week.
+import ./rules/kitchen { Day }
+
+pub view Masthead(today: Day) {
+  <header>
+    <h1>"Everything You Didn’t Say"</h1>
+    <ol aria-label="The week">
+      for day in Day.all {
+        <li
+          class.past={Int(day) < Int(today)}
+          aria-current={if day == today { "date" } else { "false" }}
+        >
+          {day.label.first_bytes(3)}
+        </li>
+      }
+    </ol>
+  </header>
+}

@@ -1,0 +1,60 @@
+.rail {
+  display: flex;
+  flex-wrap: wrap;
+  justify-content: space-between;
+  gap: 0.4rem 1rem;
+  width: min(100%, 78rem);
+  margin-inline: auto;
+  padding: 0.6rem 1rem 0;
+  font: 0.8125rem/1.25 var(--font-label);
+}
+
+ol, ul { display: flex; align-items: start; gap: 0.5rem; margin: 0; padding: 0; list-style: none }
+ol { padding-inline: 0.6rem; border-top: 5px solid var(--ink); border-radius: 3px }
+li { margin: 0 }
+b { display: block }
+i { font-style: normal; color: var(--raspberry) }
+
+.ticket {
+  width: 4.9rem;
+  padding: 0.3rem 0;
+  text-align: center;
+  white-space: nowrap;
+  background: var(--paper);
+  border-bottom: 6px solid var(--glaze);
+  box-shadow: 0 2px 3px #3a221840;
+  transform-origin: top;
+  transition: scale 0.3s, opacity 0.3s;
+}
+
+.ticket:nth-child(even) { transform: skewX(-2deg) }
+.ticket[aria-current="step"] { scale: 1.1; outline: 2px solid var(--ink) }
+.done { opacity: 0.5; text-decoration: line-through }
+
+.standing {
+  display: flex;
+  align-items: center;
+  gap: 0.4rem;
+  min-width: 6.6rem;
+  padding: 0.15rem 0.8rem 0.15rem 0.15rem;
+  background: var(--paper);
+  border-radius: 2rem;
+  box-shadow: 0 2px 3px #3a221830;
+}
+
+.standing b { font-size: 1.05rem; white-space: nowrap; animation: beat 0.6s }
+.low { color: var(--raspberry); background: #ffe1e1 }
+
+@keyframes beat { 35% { scale: 1.45 } }
+
+@media (max-width: 60rem) {
+  ol, ul { flex: 100%; gap: 0.35rem }
+  .ticket, .standing { flex: 1; width: auto; min-width: 0 }
+}
+
+@media (max-width: 40rem) {
+  .rail { padding-inline: 0.5rem; font-size: 0.72rem }
+  .standing { gap: 0.25rem; padding-right: 0 }
+  .standing b { font-size: 0.875rem }
+  .standing :global(.portrait) { width: 2rem }
+}
