@@ -8,7 +8,11 @@ import ./state
 view Page() {
   <main class="light">
     <Masthead today={state.current.day}/>
-    <div class="wall" class.night={state.current.scene() is none}>
+    <div
+      class="wall"
+      class.night={state.current.scene() is none}
+      class.shaken={state.current.phase is :tirade(_)}
+    >
       <Rail game={state.current}/>
       <Stage game={state.current}><Card key={state.moves_made} game={state.current}/></Stage>
     </div>

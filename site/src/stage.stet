@@ -2,6 +2,7 @@
 import ./drawing/face { Mood }
 import ./drawing/people { Apprentice, Coworker, Figure }
 import ./drawing/room { Pans, Skylight }
+import ./drawing/splatter { Splatter }
 import ./rules/game { Game, Phase }
 import ./rules/kitchen { Person }
 
@@ -21,6 +22,7 @@ pub view Stage(game: Game, children: view()) {
       if visitor(game.phase) is some((person, mood)) {
         <Figure key={person} label="{person.label}, looking {mood.name}" class="visitor">
           <Coworker person={person} mood={mood}/>
+          if game.outburst() is some(outburst) { <Splatter outburst={outburst}/> }
         </Figure>
         <p class="nameplate {person.name}"><b>{person.label}</b>", {person.job}"</p>
       }

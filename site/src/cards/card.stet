@@ -1,5 +1,6 @@
 // The card in the middle of the kitchen, which tells the story and offers the next move.
 import ../rules/game { Game }
+import ./bursts
 import ./parts { CarryOn }
 import ./scenes
 
@@ -16,6 +17,13 @@ pub view Card(game: Game) {
       :spoke(slight) => <scenes.Spoke slight={slight}/>
       :swallowed(slight) => <scenes.Swallowed slight={slight} game={game}/>
       :kindness(kindness) => <scenes.Kind kindness={kindness}/>
+      :brink(listener, subject) => <bursts.Brink
+        listener={listener}
+        subject={subject}
+        scene={game.scene()}
+      />
+      :tirade(outburst) => <bursts.Tirade outburst={outburst}/>
+      :reckoning(outburst) => <bursts.Reckoning outburst={outburst}/>
       else => <CarryOn/>
     }
   </section>

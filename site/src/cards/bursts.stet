@@ -1,0 +1,63 @@
+// The three cards of an outburst: the moment before, the speech and the answer.
+import ../rules/kitchen { Person, Subject }
+import ../rules/outburst { Outburst }
+import ../rules/week { Scene }
+import ../speech/prose { signed }
+import ../speech/reply
+import ../speech/tirade { compose }
+import ./parts { CarryOn, Change, Line, OwnLine }
+
+pub view Brink(listener: Person, subject: Subject, scene: Scene?) {
+  match scene {
+    some(:slight(slight)) => {
+      <p class="setting">{slight.words.setting}</p>
+      <Line speaker={listener} text={slight.words.line}/>
+    }
+    some(:kindness(kindness)) => {
+      <p class="setting">{kindness.setting}</p>
+      <Line speaker={listener} text={kindness.line}/>
+    }
+    none => {
+      <OwnLine text="{listener.label}, have you got a second? It’s only a small thing."/>
+      <Line speaker={listener} text="Go on."/>
+    }
+  }
+  <p class="creak">"The {subject.label} éclair creaks."</p>
+  <footer><CarryOn label="Try to hold it in"/></footer>
+}
+
+pub view Tirade(outburst: Outburst) {
+  <div class="delivery"><Speech outburst={outburst}/></div>
+  <footer><CarryOn label="Breathe"/></footer>
+}
+
+pub view Speech(outburst: Outburst) {
+  speech = compose(outburst)
+
+  <blockquote class="speech">
+    <p>{speech.opening}</p>
+    for at, passage in speech.passages key at {
+      <p class="charge">"{passage.lead_in} {passage.charge}"</p>
+      <p class="evidence">"{passage.evidence} " <em>{passage.retort}</em></p>
+    }
+    <p class="closing">{speech.closing}</p>
+  </blockquote>
+}
+
+pub view Reckoning(outburst: Outburst) {
+  <p class="setting">"Something drips. {outburst.listener.label} takes it point by point."</p>
+  for point in reply.points(outburst) {
+    <p class="point {point.finding.name}">
+      <b>"{point.finding.label} {signed(point.goodwill)}"</b>
+      <q>{point.text}</q>
+    </p>
+  }
+
+  asides = reply.asides(outburst)
+
+  if not asides.is_empty() { <p class="setting aside">{asides.join(" ")}</p> }
+  <footer>
+    <Change person={outburst.listener} goodwill={outburst.goodwill()}/>
+    <CarryOn label="Fetch a cloth"/>
+  </footer>
+}
