@@ -1,6 +1,7 @@
 // The card in the middle of the kitchen, which tells the story and offers the next move.
 import ../rules/game { Game }
 import ./bursts
+import ./evening
 import ./parts { CarryOn }
 import ./scenes
 
@@ -24,6 +25,8 @@ pub view Card(game: Game) {
       />
       :tirade(outburst) => <bursts.Tirade outburst={outburst}/>
       :reckoning(outburst) => <bursts.Reckoning outburst={outburst}/>
+      :evening => <evening.Evening game={game}/>
+      :confided(slight, hardness) => <evening.Confided slight={slight} hardness={hardness}/>
       else => <CarryOn/>
     }
   </section>

@@ -26,6 +26,8 @@ fn is_inside(remark: Remark, subject: Subject) -> Bool {
   remark.fate == :held and remark.slight.gripe.subject == subject
 }
 
+pub fn Ledger.held(self) -> List<Remark> { @remarks.filter(remark => remark.fate == :held) }
+
 pub fn Ledger.filling(self, subject: Subject) -> Int {
   @remarks.sum(remark => if is_inside(remark, subject) { remark.slight.units } else { 0 })
 }

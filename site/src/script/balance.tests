@@ -20,8 +20,7 @@ fn choose(game: Game, style: Style) -> Move {
       if fits or game.goodwill(slight.culprit) <= slight.barb { :swallow } else { :speak }
     }
     (:evening, :thoughtful) => {
-      held = game.ledger.remarks.filter(remark => remark.fate == :held)
-      best = held.max_by(remark => worth(game, remark)) else return :carry_on
+      best = game.ledger.held().max_by(remark => worth(game, remark)) else return :carry_on
       :confide(best.id)
     }
     else => :carry_on

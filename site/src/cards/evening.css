@@ -1,0 +1,5 @@
+.confidant { display: flex; align-items: center; gap: 0.6rem }
+.confidant > div { flex: 1; display: flex; flex-wrap: wrap; gap: 0.45rem }
+.confidant .topic { gap: 0; padding: 0.25rem 0.55rem; line-height: 1.2; border-radius: 0.6rem }
+.confidant .topic b { font-size: 1rem }
+.confidant .topic small { font-size: 0.75rem }

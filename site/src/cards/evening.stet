@@ -1,0 +1,74 @@
+// Closing time, when there's room for one small honest conversation.
+import ../drawing/people { Portrait }
+import ../rules/game { Game, quiet_word_goodwill }
+import ../rules/kitchen { Person, Slight }
+import ../rules/lump { Hardness, Remark }
+import ../speech/prose { capitalized, signed, units }
+import ./parts { CarryOn, Change, Line, MoveButton, OwnLine }
+
+pub view Evening(game: Game) {
+  held = game.ledger.held()
+
+  <h2>"Closing time"</h2>
+  <p class="setting">
+    if held.is_empty() {
+      "There’s nothing on your chest but flour."
+    } else {
+      "There’s time for one quiet word, with one person, about one thing."
+    }
+  </p>
+  for person in Person.all if held.any(remark => remark.slight.culprit == person) {
+    <div class="confidant" role="group" aria-label="A word with {person.label}">
+      <Portrait person={person} mood={:calm}/>
+      <div>
+        for remark in held if remark.slight.culprit == person {
+          <Topic game={game} remark={remark}/>
+        }
+      </div>
+    </div>
+  }
+  <footer><CarryOn label="Just go home"/></footer>
+}
+
+view Topic(game: Game, remark: Remark) {
+  slight = remark.slight
+  subject = slight.gripe.subject
+  lump = game.ledger.lump_with(remark.id) else return
+  goodwill = quiet_word_goodwill(lump.hardness(game.day))
+
+  <MoveButton move={:confide(remark.id)} class="choice topic">
+    <b>{capitalized(slight.words.matter)}</b>
+    if game.ledger.is_overfull(subject) {
+      <small class="risk">"{subject.label} will burst"</small>
+    } else {
+      <small>"{slight.units} out of {subject.label}, {signed(goodwill)} ♥"</small>
+      if game.goodwill(slight.culprit) + goodwill <= 0 {
+        <small class="risk">"You’ll be let go"</small>
+      }
+    }
+  </MoveButton>
+}
+
+pub view Confided(slight: Slight, hardness: Hardness) {
+  <OwnLine text={broach(slight.words.deed, hardness)}/>
+  <Line speaker={slight.culprit} text={slight.words.apology}/>
+  <p class="setting">
+    "You let {units(slight.units)} out of the {slight.gripe.subject.label} éclair. {aftertaste(hardness)}"
+  </p>
+  <footer>
+    <Change person={slight.culprit} goodwill={quiet_word_goodwill(hardness)}/>
+    <CarryOn label="Go home"/>
+  </footer>
+}
+
+table broach(deed: Str, hardness: Hardness) -> Text {
+  _ | :particular => "Can I say something? You {deed}, and it stung."
+  _ | :habitual   => "I’ve been going over and over this. You {deed}."
+  _ | :sweeping   => "You {deed}, which is absolutely typical."
+}
+
+table aftertaste(hardness: Hardness) -> Str {
+  :particular => "It was still soft, and came out easily."
+  :habitual   => "It had begun to set, and took some scraping."
+  :sweeping   => "It had gone hard, and it scratched on the way out."
+}
