@@ -4,10 +4,11 @@ import ./masthead { Masthead }
 import ./rail { Rail }
 import ./stage { Stage }
 import ./state
+import ./toolbar { Toolbar }
 
 view Page() {
   <main class="light">
-    <Masthead today={state.current.day}/>
+    <Masthead today={state.current.day}><Toolbar/></Masthead>
     <div
       class="wall"
       class.night={state.current.scene() is none}

@@ -1,7 +1,7 @@
 // The shop's sign, with the days of the week.
 import ./rules/kitchen { Day }
 
-pub view Masthead(today: Day) {
+pub view Masthead(today: Day, children: view()) {
   <header>
     <h1>"Everything You Didn’t Say"</h1>
     <ol aria-label="The week">
@@ -14,5 +14,6 @@ pub view Masthead(today: Day) {
         </li>
       }
     </ol>
+    children()
   </header>
 }

@@ -1,10 +1,34 @@
-// The game that's being played.
+// The game that's being played. Only the week's number and the moves are saved, and the game is
+// replayed from them, so no saved text can put it in a state that the rules couldn't reach.
+import json { Json }
+import storage
 import ./rules/game { Game, Move }
 import ./script/deal { deal }
 
-pub var current = Game(deal(1))
-pub var moves_made = 0
+data Save { week: Int = 1, moves: List<Move> = [] }
+Save is Json
+
+live save = storage.slot("everything-you-didnt-say", Save {})
+
+pub live week = @save.value.week
+pub live moves_made = @save.value.moves.size
+pub live current = replay(@save.value)
+
+fn replay(saved: Save) -> Game {
+  var game = Game(deal(saved.week))
+  for move in saved.moves { _ = game.play(move) }
+  game
+}
 
 pub fn play(move: Move) {
-  if @current.play(move) { @moves_made += 1 }
+  var trial = copy @current
+  if not trial.play(move) { return }
+
+  // If another tab has moved on meanwhile, this move answers a card that has gone.
+  seen = copy @save.value
+  @save.change(it => if it == seen { it.moves.push(move) })
 }
+
+pub fn start_week(number: Int) { @save.set(Save { week: number }) }
+
+pub fn start_shuffled_week() { start_week(2 + Random.below(1_000_000)) }

@@ -1,4 +1,5 @@
 // A week in the kitchen, one move at a time.
+import json { Json }
 import ./kitchen { Day, Person, Slight, Subject }
 import ./ledger { Ledger }
 import ./lump { Hardness, Remark }
@@ -9,6 +10,7 @@ pub const starting_goodwill = 5
 pub const kindness_goodwill = 1
 
 pub type Move = carry_on | speak | swallow | confide(id: Int)
+pub Move is Json
 
 pub type Phase =
   | morning

@@ -1,0 +1,9 @@
+.tools { display: flex }
+.tool { padding-inline: 0.55rem; font: 0.8125rem var(--font-label); color: inherit }
+.tool:hover { background: #ffffff22 }
+.tool:focus-visible { outline-color: currentColor }
+
+/* On a small screen, only a screen reader gets the buttons' words. */
+@media (max-width: 66rem) {
+  .tool span { position: absolute; width: 1px; height: 1px; overflow: hidden; clip-path: inset(50%) }
+}
