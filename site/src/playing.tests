@@ -25,3 +25,31 @@ pub fn speak(tab: BrowserTab, times: Int = 1) {
     carry_on(tab)
   }
 }
+
+// For each day, the retorts that are said (!) and swallowed (.), and then the evening's topic. This
+// aims an outburst at Bastien on Thursday, and Pim sets off another on Sunday.
+const plan: List<(Text, Text)> = [
+  ("!!..", "The butter order"),
+  (".!..", "The dry towel"),
+  ("..!!", "The egg lecture"),
+  ("!!.!", "The royal “we”"),
+  ("..!.", "The wedding tower"),
+  ("..!!", "The birthday dinner"),
+  ("..!.", "The new menu"),
+]
+
+pub fn survive_week() -> BrowserTab {
+  tab = start()
+  for (choices, topic) in plan {
+    for choice in choices.bytes {
+      while tab.count(css(".swallow")) == 0 { carry_on(tab) }
+      if choice == '!' { speak(tab) } else { swallow(tab) }
+    }
+
+    while tab.count(css(".topic")) == 0 { carry_on(tab) }
+    tab.click(css(".topic", showing: topic))
+  }
+
+  carry_on(tab)
+  tab
+}

@@ -1,8 +1,8 @@
 // The card in the middle of the kitchen, which tells the story and offers the next move.
 import ../rules/game { Game }
 import ./bursts
+import ./endings
 import ./evening
-import ./parts { CarryOn }
 import ./scenes
 
 pub view Card(game: Game) {
@@ -27,7 +27,8 @@ pub view Card(game: Game) {
       :reckoning(outburst) => <bursts.Reckoning outburst={outburst}/>
       :evening => <evening.Evening game={game}/>
       :confided(slight, hardness) => <evening.Confided slight={slight} hardness={hardness}/>
-      else => <CarryOn/>
+      :dismissed(person) => <endings.Dismissed person={person} day={game.day} ledger={game.ledger}/>
+      :survived => <endings.Survived ledger={game.ledger}/>
     }
   </section>
 }
