@@ -1,6 +1,7 @@
 // The buttons on the shop's sign, and the dialogs that they open.
 import icons { Icon }
 import widgets/dialog
+import ./notebook { Notebook }
 import ./state
 
 action start_over() {
@@ -17,10 +18,32 @@ action start_over() {
 }
 
 pub view Toolbar() {
+  var shows_notebook = false
+
   <div class="tools">
+    <button type="button" class="ghost tool" on.click={@shows_notebook = true}>
+      <Icon name={icons.notebook_pen}/><span>"Notebook"</span>
+    </button>
     <button type="button" class="ghost tool" on.click={start_over()}>
       <Icon name={icons.rotate_ccw}/><span>"Start over"</span>
     </button>
   </div>
   <dialog.ConfirmDialog/>
+  if @shows_notebook {
+    <Leaf heading="Your notebook" class="broad" on.close={@shows_notebook = false}>
+      <Notebook ledger={state.current.ledger}/>
+    </Leaf>
+  }
+}
+
+view Leaf(heading: Str, on.close, children: view(), ...dialog) {
+  <dialog.Dialog class="leaf" aria-label={heading} on.close={on.close()} ...>
+    <div class="stack">
+      <div class="row">
+        <h2>{heading}</h2>
+        <button type="button" class="end" on.click={on.close()}>"Close"</button>
+      </div>
+      children()
+    </div>
+  </dialog.Dialog>
 }

@@ -28,6 +28,15 @@ pub fn compose(outburst: Outburst) -> Tirade {
   Tirade { opening: opening(outburst.subject), passages, closing: closing(outburst.subject) }
 }
 
+pub fn Tirade.transcript(self) -> Text {
+  middle = @passages.map(passage => {
+    heading = "{passage.lead_in} {passage.charge}"
+    "{heading.trim()}\n{passage.evidence} {passage.retort}\n"
+  })
+
+  "{@opening}\n{middle.join("")}{@closing}"
+}
+
 // What a lump has come to mean. The harder it is, the less that has to do with what happened.
 pub fn charge(lump: Lump, today: Day) -> Text {
   match lump.hardness(today) {

@@ -1,0 +1,83 @@
+// The week so far: each speech in full, and what became of every retort.
+import fields
+import extra/data_table
+import ./cards/bursts { Speech }
+import ./rules/ledger { Ledger }
+import ./rules/lump { Remark }
+import ./rules/outburst { Outburst }
+import ./speech/tirade { compose }
+
+data Entry {
+  id: Int,
+  day: Text,
+  culprit: Text,
+  retort: Text,
+  subject: Text,
+  units: Int,
+  fate: Text,
+}
+
+Entry is fields.Fields
+
+fn entry(remark: Remark, ledger: Ledger) -> Entry {
+  slight = remark.slight
+  fate: Text = match remark.fate {
+    :spoken => "Said at once"
+    :held => "Still inside"
+    :confided => "Let out quietly"
+    :burst(number) => "Burst at {ledger.outbursts[number].listener.label}"
+  }
+
+  Entry {
+    id: remark.id,
+    day: remark.day.label,
+    culprit: slight.culprit.label,
+    retort: slight.words.retort,
+    subject: slight.gripe.subject.label,
+    units: slight.units,
+    fate,
+  }
+}
+
+pub view Notebook(ledger: Ledger) {
+  live entries = ledger.remarks.map(remark => entry(remark, ledger))
+  live columns = [
+    data_table.column("day", "Day", sortable: false),
+    data_table.column("culprit", "For"),
+    data_table.column("retort", "Retort", sortable: false),
+    data_table.column("subject", "Subject"),
+    data_table.column("units", "Units", numeric: true),
+    data_table.column("fate", "Fate"),
+  ]
+  live table = data_table.table(@entries, row => "{row.id}", @columns, query: data_table.Query {
+    page_size: 50,
+  })
+
+  for number, outburst in ledger.outbursts key number { <Transcript outburst={outburst}/> }
+  <h3>"Every retort"</h3>
+  <data_table.Table
+    table={@table}
+    label="Every retort"
+    empty="Nobody has said anything yet. Give them a minute."
+  />
+}
+
+view Transcript(outburst: Outburst) {
+  var notice = ""
+
+  action copy_speech() {
+    skip if running
+
+    is_copied = await Clipboard.write(compose(outburst).transcript())
+    @notice = if is_copied { "Copied." } else { "This browser wouldn’t copy it." }
+  }
+
+  <div class="transcript stack">
+    <div class="row">
+      <h3>"To {outburst.listener.label}, on {outburst.day.label}"</h3>
+      <span class="end" role="status">{@notice}</span>
+      <button type="button" class="small" on.click={copy_speech()}>"Copy this speech"</button>
+    </div>
+    <Speech outburst={outburst}/>
+  </div>
+}
