@@ -99,6 +99,19 @@ body { color: var(--ink); background: #f3efe9 }
 .choice b { font-size: 1.2rem }
 .choice small { font-family: var(--font-label); font-size: 0.8125rem }
 
+@media (hover: hover) and (min-width: 40rem) {
+  .choice[aria-keyshortcuts]::before {
+    content: attr(aria-keyshortcuts) / "";
+    position: absolute;
+    inset: 0.4rem auto auto 0.4rem;
+    padding: 0.1rem 0.35rem;
+    font: 0.6875rem var(--font-label);
+    color: var(--faint-ink);
+    border: 1px solid #3a221840;
+    border-radius: 0.3rem;
+  }
+}
+
 @keyframes arrive { from { opacity: 0; translate: 0 0.4rem } }
 
 @media (prefers-reduced-motion: reduce) {

@@ -1,5 +1,7 @@
+import widgets/shortcuts
 import ./cards/card { Card }
 import ./counter { Counter }
+import ./help { commands }
 import ./masthead { Masthead }
 import ./rail { Rail }
 import ./stage { Stage }
@@ -7,7 +9,14 @@ import ./state
 import ./toolbar { Toolbar }
 
 view Page() {
-  <main class="light">
+  var listener = shortcuts.Listener()
+
+  fn press(key: KeyEvent) {
+    // A key that's held down would race through the story.
+    if not key.repeat and @listener.press(key, commands) is some(move) { state.play(move) }
+  }
+
+  <main class="light" on.keydown={press(event)}>
     <Masthead today={state.current.day}><Toolbar/></Masthead>
     <div
       class="wall"

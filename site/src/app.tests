@@ -35,3 +35,24 @@ test "the morning reports only what hardened overnight" {
   expect tab.texts(css(".overnight del")) == ["I mind about the lemon tart and the royal “we”."]
   expect tab.texts(css(".overnight strong")) == ["You keep taking the credit for my work."]
 }
+
+test "the keys make the moves, but only when they fit and no dialog is open" {
+  tab = start()
+  for key in ["right", "2", "2", "1", "right", "1", "right"] { tab.press(key) }
+  expect tab.is_focused(css(".story"))
+  tab.click("How to play")
+  tab.press("2")
+  tab.press("escape")
+  expect tab.texts(css(".amount")) == ["3 of 8", "0 of 8", "0 of 8", "0 of 8"]
+  expect tab.texts(css(".goodwill")) == ["5", "5", "4", "5"]
+}
+
+test "a double click makes one move" {
+  tab = start()
+  tab.double_click(css(".swallow"))
+  expect tab.count(css(".dollop")) == 3 and tab.is_visible("Of course.")
+  tab.double_click("Carry on")
+  expect tab.count(css(".dollop")) == 3 and tab.is_visible(css(".swallow"))
+}
+
+test "no amount of clicking about breaks the page" { start().run_random_steps(150) }

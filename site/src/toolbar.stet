@@ -1,6 +1,7 @@
 // The buttons on the shop's sign, and the dialogs that they open.
 import icons { Icon }
 import widgets/dialog
+import ./help { Help }
 import ./notebook { Notebook }
 import ./state
 
@@ -19,16 +20,23 @@ action start_over() {
 
 pub view Toolbar() {
   var shows_notebook = false
+  var shows_help = false
 
   <div class="tools">
     <button type="button" class="ghost tool" on.click={@shows_notebook = true}>
       <Icon name={icons.notebook_pen}/><span>"Notebook"</span>
+    </button>
+    <button type="button" class="ghost tool" on.click={@shows_help = true}>
+      <Icon name={icons.chef_hat}/><span>"How to play"</span>
     </button>
     <button type="button" class="ghost tool" on.click={start_over()}>
       <Icon name={icons.rotate_ccw}/><span>"Start over"</span>
     </button>
   </div>
   <dialog.ConfirmDialog/>
+  if @shows_help {
+    <Leaf heading="How to play" on.close={@shows_help = false}><Help/></Leaf>
+  }
   if @shows_notebook {
     <Leaf heading="Your notebook" class="broad" on.close={@shows_notebook = false}>
       <Notebook ledger={state.current.ledger}/>

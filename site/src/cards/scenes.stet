@@ -50,12 +50,12 @@ pub view Choosing(slight: Slight, ledger: Ledger, goodwill: Int) {
     <q>{slight.words.retort}</q>
   </p>
   <div class="choices">
-    <MoveButton move={:speak} class="choice say">
+    <MoveButton move={:speak} class="choice say" aria-keyshortcuts="1">
       <b>"Say it"</b>
       <small>"{signed(-slight.barb)} goodwill with {slight.culprit.label}"</small>
       if goodwill <= slight.barb { <small class="risk">"You’ll be let go"</small> }
     </MoveButton>
-    <MoveButton move={:swallow} class="choice swallow">
+    <MoveButton move={:swallow} class="choice swallow" aria-keyshortcuts="2">
       <b>"Swallow it"</b>
       <small>"{units(slight.units)} into {subject.label}"</small>
       if ledger.filling(subject) + slight.units > capacity {
