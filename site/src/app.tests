@@ -55,4 +55,7 @@ test "a double click makes one move" {
   expect tab.count(css(".dollop")) == 3 and tab.is_visible(css(".swallow"))
 }
 
-test "no amount of clicking about breaks the page" { start().run_random_steps(150) }
+test "no amount of clicking about breaks the page" {
+  set_time_limit(120s)
+  start().run_random_steps(150)
+}

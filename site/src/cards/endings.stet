@@ -4,7 +4,7 @@ import ../rules/ledger { Ledger }
 import ../rules/tally { Tally }
 import ../speech/prose { units }
 import ../state
-import ./parts { Line, StoryButton }
+import ./parts { Line }
 
 table Ending | title: Str             | epilogue: Str {
   light      | "Light as choux"       | "They know what you think, and they’re keeping you anyway."
@@ -45,10 +45,10 @@ view Summary(ledger: Ledger) {
     <li><b>"{tally.held}"</b>" never said"</li>
   </ul>
   <footer>
-    <StoryButton on.press={state.start_week(state.week)}>"Try this week again"</StoryButton>
-    <StoryButton class="primary" on.press={state.start_shuffled_week()}>
+    <button type="button" on.click={state.start_week(state.week)}>"Try this week again"</button>
+    <button type="button" class="primary" on.click={state.start_shuffled_week()}>
       "Work a different week"
-    </StoryButton>
+    </button>
   </footer>
 }
 

@@ -4,15 +4,8 @@ import ../rules/kitchen { Person }
 import ../speech/prose { signed }
 import ../state
 
-// The second half of a double click would land on the next card, unread, so it's ignored.
-pub view StoryButton(on.press, children: view(), ...button) {
-  <button type="button" on.click={if event.click_count < 2 { on.press() }} ...>
-    children()
-  </button>
-}
-
 pub view MoveButton(move: Move, children: view(), ...button) {
-  <StoryButton on.press={state.play(move)} ...>children()</StoryButton>
+  <button type="button" on.click={state.play(move)} ...>children()</button>
 }
 
 pub view CarryOn(label: Str = "Carry on") {
