@@ -13,7 +13,12 @@ view Page() {
 
   fn press(key: KeyEvent) {
     // A key that's held down would race through the story.
-    if not key.repeat and @listener.press(key, commands) is some(move) { state.play(move) }
+    if key.repeat { return }
+    move = @listener.press(key, commands) else return
+
+    // One tap too many shouldn't throw away the evening's quiet word.
+    if state.current.phase == :evening and not state.current.ledger.held().is_empty() { return }
+    state.play(move)
   }
 
   <main class="light" on.keydown={press(event)}>

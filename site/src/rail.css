@@ -11,6 +11,7 @@
 
 ol, ul { display: flex; align-items: start; gap: 0.5rem; margin: 0; padding: 0; list-style: none }
 ol { padding-inline: 0.6rem; border-top: 5px solid var(--ink); border-radius: 3px }
+ol::before { content: attr(aria-label); padding-top: 0.3rem; font: italic 700 1rem var(--font-sans) }
 li { margin: 0 }
 b { display: block }
 i { font-style: normal; color: var(--raspberry) }
@@ -54,6 +55,8 @@ i { font-style: normal; color: var(--raspberry) }
 
 @media (max-width: 40rem) {
   .rail { padding-inline: 0.5rem; font-size: 0.72rem }
+  ol { padding-inline: 0 }
+  ol::before { padding: 0; font-size: 0.65rem; writing-mode: vertical-rl }
   .standing { gap: 0.25rem; padding-right: 0 }
   .standing b { font-size: 0.875rem }
   .standing :global(.portrait) { width: 2rem }

@@ -3,34 +3,44 @@ import ./drawing/face { Mood }
 import ./drawing/people { Portrait }
 import ./rules/game { Game, starting_goodwill }
 import ./rules/kitchen { Person }
+import ./rules/week
 
 // The sharpest retort costs this much, so it could be the last.
 const low_goodwill = 3
 
 pub view Rail(game: Game) {
   <div class="rail">
-    <ol aria-label="Who will raise what today">
-      for at, scene in game.scenes() key (game.day, at) {
-        is_now = at == game.position and game.phase != :morning
-        <li
-          class="ticket {scene.subject().name}"
-          class.done={at < game.position}
-          aria-current={if is_now { "step" } else { "false" }}
-        >
-          <b>{scene.subject().label}</b>
-          <span>
-            " {scene.speaker().label}"
-            if scene is :kindness(_) { <i role="img" aria-label="being kind">" ♥"</i> }
-          </span>
-        </li>
-      }
-    </ol>
+    if game.phase == :evening and game.day.next() is some(tomorrow) {
+      <Tickets title="Tomorrow" scenes={game.week.scenes(tomorrow)} position={none}/>
+    } else {
+      position: Int? = if game.phase == :morning { none } else { game.position }
+      <Tickets title="Today" scenes={game.scenes()} position={position}/>
+    }
     <ul aria-label="Goodwill">
       for person in Person.all {
         <Standing person={person} goodwill={game.goodwill(person)}/>
       }
     </ul>
   </div>
+}
+
+// `position` is none for a day that hasn't begun.
+view Tickets(title: Str, scenes: [week.Scene], position: Int?) {
+  <ol aria-label={title}>
+    for at, scene in scenes key at {
+      <li
+        class="ticket {scene.subject().name}"
+        class.done={at < (position else 0)}
+        aria-current={if at == position { "step" } else { "false" }}
+      >
+        <b>{scene.subject().label}</b>
+        <span>
+          " {scene.speaker().label}"
+          if scene is :kindness(_) { <i role="img" aria-label="being kind">" ♥"</i> }
+        </span>
+      </li>
+    }
+  </ol>
 }
 
 view Standing(person: Person, goodwill: Int) {

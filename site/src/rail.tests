@@ -12,7 +12,10 @@ test "the rail follows the day's scenes and everybody's goodwill" with test_tabs
   expect tab.texts(css(".goodwill")) == ["2", "3", "4", "6"]
   expect tab.texts(css(".low .goodwill")) == ["2", "3"]
 
-  carry_on(tab, times: 2)
+  carry_on(tab)
+  expect tab.texts(css("[aria-label=Tomorrow] b"))
+    == ["Bench", "Hours", "Hours", "Respect", "Bench"]
+  carry_on(tab)
   expect tab.texts(css("[aria-current=date]")) == ["Tue"]
   expect tab.texts(css(".ticket b")) == ["Bench", "Hours", "Hours", "Respect", "Bench"]
   expect tab.count(css(".ticket.done")) == 0

@@ -3,3 +3,8 @@
 .confidant .topic { gap: 0; padding: 0.25rem 0.55rem; line-height: 1.2; border-radius: 0.6rem }
 .confidant .topic b { font-size: 1rem }
 .confidant .topic small { font-size: 0.75rem }
+.caption { width: 3.6rem }
+
+@media (max-width: 40rem) {
+  .caption { width: auto; margin-inline: -0.4rem; font-size: 0.55rem; writing-mode: vertical-rl }
+}

@@ -20,6 +20,7 @@ pub view Evening(game: Game) {
   for person in Person.all if held.any(remark => remark.slight.culprit == person) {
     <div class="confidant" role="group" aria-label="A word with {person.label}">
       <Portrait person={person} mood={:calm}/>
+      <span class="caption {person.name}">{person.label}</span>
       <div>
         for remark in held if remark.slight.culprit == person {
           <Topic game={game} remark={remark}/>
@@ -27,7 +28,7 @@ pub view Evening(game: Game) {
       </div>
     </div>
   }
-  <footer><CarryOn label="Just go home"/></footer>
+  <footer><MoveButton move={:carry_on} class="carry-on">"Just go home"</MoveButton></footer>
 }
 
 view Topic(game: Game, remark: Remark) {

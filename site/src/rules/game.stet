@@ -28,7 +28,7 @@ pub type Phase =
   | survived
 
 pub type Game {
-  week: Week,
+  pub readonly week: Week,
   pub readonly day: Day = :monday,
   // How many of today's scenes are over.
   pub readonly position: Size = 0,
@@ -178,7 +178,7 @@ fn Game.move_on(edit self) {
     // An outburst ruins a kindness, but a slight that it interrupted still needs its answer.
     if not (@phase is :reckoning(_) and scene is :slight(_)) { @position += 1 }
     @begin_scene()
-  } else if Day.all.get(Int(@day) + 1) is some(tomorrow) {
+  } else if @day.next() is some(tomorrow) {
     (@day, @position, @phase) = (tomorrow, 0, :morning)
   } else {
     @phase = :survived

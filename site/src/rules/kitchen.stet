@@ -17,6 +17,8 @@ pub table Day | label: Str {
   sunday      | "Sunday"
 }
 
+pub fn Day.next(self) -> Day? { Day.all.get(Int(self) + 1) }
+
 // Each subject has an éclair of its own.
 pub table Subject | label: Str {
   credit          | "Credit"
