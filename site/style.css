@@ -16,6 +16,11 @@
   --leaf: #2c6e46;
 }
 
+/* On a wide screen, the whole kitchen grows and shrinks to fit the window. */
+@media (min-width: 60rem) {
+  html { font-size: clamp(0.85rem, min(1.25vw, 2vh), 1.6rem) }
+}
+
 body { color: var(--ink); background: #f3efe9 }
 
 /* Each person's offenses have a flavor of filling, and each subject's éclair has a glaze. */
@@ -98,6 +103,11 @@ body { color: var(--ink); background: #f3efe9 }
 .choice:active { translate: 0 3px; box-shadow: none }
 .choice b { font-size: 1.2rem }
 .choice small { font-family: var(--font-label); font-size: 0.8125rem }
+
+@media (max-width: 40rem) {
+  .story { font-size: 1rem }
+  .line { font-size: 1.125rem }
+}
 
 @media (hover: hover) and (min-width: 40rem) {
   .choice[aria-keyshortcuts]::before {

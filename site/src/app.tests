@@ -50,9 +50,9 @@ test "the keys make the moves, but only when they fit and no dialog is open" {
 test "a double click makes one move" {
   tab = start()
   tab.double_click(css(".swallow"))
-  expect tab.count(css(".dollop")) == 3 and tab.is_visible("Of course.")
+  expect tab.count(css(".counter .dollop")) == 3 and tab.is_visible("Of course.")
   tab.double_click("Carry on")
-  expect tab.count(css(".dollop")) == 3 and tab.is_visible(css(".swallow"))
+  expect tab.count(css(".counter .dollop")) == 3 and tab.is_visible(css(".swallow"))
 }
 
 test "no amount of clicking about breaks the page" {

@@ -11,13 +11,19 @@ pub view Counter(game: Game) {
   </section>
 }
 
-view Place(game: Game, subject: Subject) {
-  lumps = game.ledger.lumps(subject)
+// One subject's éclair, as it looks at this moment of the game.
+pub view Pastry(game: Game, subject: Subject) {
   piped: Int? = if game.phase is :swallowed(_) { game.ledger.remarks.size - 1 } else { none }
   has_burst = game.outburst()?.subject == subject
 
+  <Eclair lumps={game.ledger.lumps(subject)} today={game.day} piped={piped} has_burst={has_burst}/>
+}
+
+view Place(game: Game, subject: Subject) {
+  lumps = game.ledger.lumps(subject)
+
   <article class="place {subject.name}">
-    <Eclair lumps={lumps} today={game.day} piped={piped} has_burst={has_burst}/>
+    <Pastry game={game} subject={subject}/>
     <header>
       <h2>{subject.label}</h2>
       if game.ledger.is_overfull(subject) { <span class="overfull">"Overfull"</span> }
@@ -31,7 +37,7 @@ view Place(game: Game, subject: Subject) {
     }
     if lumps.is_empty() {
       <p class="complaint nothing">
-        if has_burst { "It’s all out." } else { "Nothing to say." }
+        if game.outburst()?.subject == subject { "It’s all out." } else { "Nothing to say." }
       </p>
     }
   </article>

@@ -3,7 +3,7 @@ import ./drawing/face { Mood }
 import ./drawing/people { Portrait }
 import ./rules/game { Game, starting_goodwill }
 import ./rules/kitchen { Person }
-import ./rules/week
+import ./rules/week { Scene }
 
 // The sharpest retort costs this much, so it could be the last.
 const low_goodwill = 3
@@ -25,7 +25,7 @@ pub view Rail(game: Game) {
 }
 
 // `position` is none for a day that hasn't begun.
-view Tickets(title: Str, scenes: [week.Scene], position: Int?) {
+view Tickets(title: Str, scenes: [Scene], position: Int?) {
   <ol aria-label={title}>
     for at, scene in scenes key at {
       <li

@@ -11,6 +11,7 @@
 .wing { position: relative; display: flex; align-items: end; justify-content: center }
 .wing :global(.fixture) { position: absolute; top: 0.75rem; width: 80% }
 .wing :global(.figure) { position: relative; width: 92%; overflow: visible }
+.close-up { display: none }
 .visitor { animation: enter 0.4s ease-out }
 .you { transform-origin: bottom }
 .gulping { animation: gulp 0.6s }
@@ -34,9 +35,19 @@
 @keyframes rant { 50% { rotate: 2deg; scale: 1.04 } }
 
 @media (max-width: 52rem) {
-  .stage { grid-template-columns: repeat(2, minmax(0, 1fr)); align-content: start; padding-inline: 0.6rem }
-  .middle { grid-area: 2 / 1 / 3 / 3; padding-top: 0 }
-  .wing :global(.figure) { width: 6rem }
-  .wing :global(.fixture) { width: 8.5rem; top: 0.4rem }
-  .nameplate { z-index: 2; font-size: 0.6875rem }
+  .stage {
+    grid-template-columns: minmax(0, 1fr) minmax(0, 2fr) minmax(0, 1fr);
+    align-content: start;
+    gap: 0;
+    width: min(100%, 38rem);
+    margin-inline: auto;
+    padding-inline: 0.6rem;
+  }
+
+  .middle { grid-area: 2 / 1 / 3 / 4; padding-top: 0 }
+  .close-up { display: block; z-index: 1; align-self: end }
+  .wing:last-child { grid-area: 1 / 3 }
+  .wing :global(.figure) { width: 100% }
+  .wing :global(.fixture) { display: none }
+  .nameplate { right: 0; z-index: 2; font-size: 0.6875rem }
 }

@@ -1,10 +1,11 @@
 // The kitchen: the apprentice on the left, whoever is talking on the right, and the card between.
+import ./counter { Pastry }
 import ./drawing/face { Mood }
 import ./drawing/people { Apprentice, Coworker, Figure }
 import ./drawing/room { Pans, Skylight }
 import ./drawing/splatter { Splatter }
 import ./rules/game { Game, Phase }
-import ./rules/kitchen { Person }
+import ./rules/kitchen { Person, Subject }
 
 pub view Stage(game: Game, children: view()) {
   own = own_mood(game.phase)
@@ -16,6 +17,12 @@ pub view Stage(game: Game, children: view()) {
         <Apprentice mood={own} units={game.ledger.total_filling()}/>
       </Figure>
     </div>
+    // On a small screen the counter is out of sight, so the éclair that matters is shown here too.
+    if topic(game.phase) is some(subject) {
+      <div class="close-up {subject.name}" key={subject}>
+        <Pastry game={game} subject={subject}/>
+      </div>
+    }
     <div class="middle">children()</div>
     <div class="wing">
       <Pans/>
@@ -28,6 +35,17 @@ pub view Stage(game: Game, children: view()) {
       }
     </div>
   </div>
+}
+
+fn topic(phase: Phase) -> Subject? {
+  match phase {
+    :choosing(slight) | :spoke(slight) | :swallowed(slight) | :confided(slight, _) =>
+      slight.gripe.subject
+    :kindness(kindness) => kindness.subject
+    :brink(_, subject) => subject
+    :tirade(outburst) | :reckoning(outburst) => outburst.subject
+    :morning | :evening | :dismissed(_) | :survived => none
+  }
 }
 
 table own_mood(phase: Phase) -> Mood {

@@ -36,8 +36,8 @@ test "starting over asks first" {
   swallow(tab)
   tab.click("Start over")
   tab.click("Keep going")
-  expect tab.count(css(".dollop")) == 3
+  expect tab.count(css(".counter .dollop")) == 3
   tab.click("Start over")
   tab.click("Back to Monday")
-  expect tab.count(css(".dollop")) == 0 and tab.is_visible("Tie your apron")
+  expect tab.count(css(".counter .dollop")) == 0 and tab.is_visible("Tie your apron")
 }

@@ -3,7 +3,8 @@
 .tool:hover { background: #ffffff22 }
 .tool:focus-visible { outline-color: currentColor }
 .leaf { width: min(40rem, 100vw - 1rem); max-width: none; color: var(--ink); background: var(--paper) }
-.broad { width: min(62rem, 100vw - 1rem) }
+.leaf :global(tr) { --row-background: var(--paper) }
+.broad { --card: var(--paper); --background: var(--paper); width: min(62rem, 100vw - 1rem) }
 h2 { margin: 0; font-size: 1.8rem; font-style: italic }
 
 /* On a small screen, only a screen reader gets the buttons' words. */

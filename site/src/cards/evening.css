@@ -6,5 +6,8 @@
 .caption { width: 3.6rem }
 
 @media (max-width: 40rem) {
-  .caption { width: auto; margin-inline: -0.4rem; font-size: 0.55rem; writing-mode: vertical-rl }
+  .confidant { flex-wrap: wrap; gap: 0.3rem 0.5rem }
+  .confidant :global(.portrait) { width: 1.8rem }
+  .confidant > div { flex: 100% }
+  .confidant .topic { flex: 1 1 45% }
 }

@@ -5,8 +5,8 @@ import ../rules/outburst { Outburst }
 const golden_angle = 2.39996
 
 const splat = """
-  M-9 -9C-12 -22 2 -22 2 -12C8 -20 20 -13 12 -5C24 -4 22 9 11 7C14 16 8 15 5 12
-  C7 32 -6 32 -4 12C-14 20 -21 9 -12 4C-24 1 -21 -12 -9 -9Z
+  M-17 -3C-21 -14 -9 -18 -2 -14C5 -21 21 -13 17 -2C21 4 15 7 12 8C14 21 4 21 5 11
+  C3 7 -1 8 -1 13C2 33 -12 33 -9 11C-11 6 -23 8 -17 -3Z
   """
 
 pub view Splatter(outburst: Outburst) {
