@@ -10,7 +10,7 @@ pub const slights: List<Slight> = [
     words: Words {
       matter: "the four o’clock start",
       deed: "called me in at four to watch dough rise",
-      setting: "It is four in the morning. Odile sent for you. She points at a bowl.",
+      setting: "Odile called you in at four this morning. The emergency is a bowl of dough.",
       line: "Watch it. If it does anything, do not interfere.",
       retort: "So the dough gets to rest.",
       comeback: "The dough has a future in this business.",
@@ -24,9 +24,9 @@ pub const slights: List<Slight> = [
     barb: 3,
     words: Words {
       matter: "the birthday dinner",
-      deed: "kept me sorting almonds through my sister’s birthday",
-      setting: "Your coat is on. Your sister’s birthday dinner starts in twenty minutes.",
-      line: "These almonds are not all facing the same way.",
+      deed: "canceled my sister’s birthday for some almonds",
+      setting: "You remind Odile that your sister’s birthday dinner is tonight.",
+      line: "Impossible. These almonds are not all facing the same way.",
       retort: "I have one sister, Chef. You have nine thousand almonds.",
       comeback: "And not one of them has asked to leave early.",
       apology: "I had a sister. I still do, I suppose. Take yours a cake.",
@@ -69,8 +69,8 @@ pub const slights: List<Slight> = [
     barb: 2,
     words: Words {
       matter: "the last bus",
-      deed: "told me a dream until my last bus had gone",
-      setting: "Your last bus is at the stop. Pim is in the doorway, and fills it.",
+      deed: "went on with a dream that had already cost me a bus",
+      setting: "You missed your last bus for Pim’s dream. It turns out that there’s more.",
       line: "And then the horse was my uncle. No, wait. I’ve missed a bit.",
       retort: "Does the horse go past my flat, Pim?",
       comeback: "No. He doesn’t really go anywhere. That was the sad part.",
@@ -84,8 +84,8 @@ pub const slights: List<Slight> = [
     barb: 2,
     words: Words {
       matter: "the new menu",
-      deed: "changed the menu ten minutes before we opened",
-      setting: "Eighty apricot tarts are ready. The shop opens in ten minutes.",
+      deed: "changed the menu with ten minutes to go",
+      setting: "Eighty apricot tarts are ready. They’re due in the window in ten minutes.",
       line: "I have gone off apricots.",
       retort: "Could you go off things the night before?",
       comeback: "I can go off things at any time. Apprentices, for instance.",

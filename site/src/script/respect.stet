@@ -71,7 +71,7 @@ pub const slights: List<Slight> = [
       matter: "the nickname",
       deed: "got the milkman calling me Lumpy",
       setting: "You made one bad béchamel, once, in your first week.",
-      line: "Morning, Lumpy! The milkman says hello, Lumpy.",
+      line: "All right, Lumpy? The milkman says hello, Lumpy.",
       retort: "It was one sauce, Pim. Let it die.",
       comeback: "I only give them to people I like.",
       apology: "I’ll tell the milkman. He’ll have to tell the postman.",
@@ -130,7 +130,7 @@ pub const slights: List<Slight> = [
     words: Words {
       matter: "the real job",
       deed: "asked me when I was getting a real job",
-      setting: "It is the eleventh hour of your shift. Mimi watches you, fondly.",
+      setting: "You are hauling your ninth sack of flour. Mimi watches you, fondly.",
       line: "It’s a lovely hobby. What do you want to do for a job?",
       retort: "I thought that I might lean on a till.",
       comeback: "I have a bad hip, and that till has been very good to me.",
