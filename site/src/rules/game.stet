@@ -76,6 +76,11 @@ pub table quiet_word_goodwill(hardness: Hardness) -> Int {
 pub fn Game.play(edit self, move: Move) -> Bool {
   claim result or identical(self, old self)
 
+  // Any retort can be spoken, or swallowed.
+  claim if old @phase is :choosing(_) and move is :speak | :swallow {
+    result and @ledger.remarks.size == old @ledger.remarks.size + 1
+  }
+
   // A remark is never lost or rewritten, and one that's out stays out.
   claim @ledger.remarks.size >= old @ledger.remarks.size
   claim every id, remark in old @ledger.remarks {
@@ -155,6 +160,12 @@ fn Game.hear_answer(edit self, outburst: Outburst) {
 }
 
 fn Game.confide(edit self, id: Int) -> Bool {
+  claim if result
+      and (old @ledger.remarks).get(id) is some(remark)
+      and (old @ledger).is_overfull(remark.slight.gripe.subject) {
+    @phase == :brink(remark.slight.culprit, remark.slight.gripe.subject)
+  }
+
   lump = @ledger.lump_with(id) else return false
   slight = copy @ledger.remarks[id].slight
 

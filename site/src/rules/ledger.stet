@@ -113,3 +113,17 @@ pub fn Ledger.burst(edit self, subject: Subject, listener: Person, day: Day) -> 
   @outbursts.push(outburst)
   outburst
 }
+
+// Nobody has to hear the same remark in two outbursts, or one that was said in any other way.
+pub proof fn nothing_bursts_again(ledger: Ledger, first: Int, second: Int, id: Int) {
+  require 0 <= first < ledger.outbursts.size and 0 <= second < ledger.outbursts.size
+  require mentions(ledger.outbursts[first], id)
+  claim ledger.remarks[id].fate is not :spoken | :confided | :held
+  claim if mentions(ledger.outbursts[second], id) { first == second }
+}
+
+spec fn mentions(outburst: Outburst, id: Int) -> Bool {
+  any accusation in outburst.accusations {
+    any remark in accusation.remarks { remark.id == id }
+  }
+}
