@@ -1,5 +1,5 @@
 import test_tabs { css }
-import ./playing { carry_on, speak, start, swallow }
+import ./playing { answer, carry_on, speak, start, swallow }
 
 with test_tabs
 
@@ -23,6 +23,16 @@ test "the player is warned before overfilling an éclair, and told what merged" 
   tab.click(css(".swallow"))
   expect tab.texts(css(".setting"))
     == ["You pipe 2 units into the Credit éclair. The lemon tart and the royal “we” run together."]
+  expect tab.is_visible("It’s overfull, and will burst at whoever next touches the subject.")
+}
+
+test "there's no warning about an éclair that will be exactly full" {
+  tab = start()
+  answer(tab, "!.!.!....!.")
+  carry_on(tab)
+  expect tab.texts(css(".swallow small")) == ["2 units into Hours"]
+  tab.click(css(".swallow"))
+  expect tab.texts(css(".hours .amount")) == ["8 of 8"] and tab.count(css(".story .risk")) == 0
 }
 
 test "the morning reports only what hardened overnight" {

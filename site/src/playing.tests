@@ -38,18 +38,23 @@ const plan: List<(Text, Text)> = [
   ("..!.", "The new menu"),
 ]
 
+// Says (!) or swallows (.) the next few retorts, and passes through whatever comes between them.
+pub fn answer(tab: BrowserTab, choices: Str) {
+  for choice in choices.bytes {
+    while tab.count(css(".swallow")) == 0 { carry_on(tab) }
+    if choice == '!' { speak(tab) } else { swallow(tab) }
+  }
+}
+
+pub fn work_day(tab: BrowserTab, choices: Str, topic: Str) {
+  answer(tab, choices)
+  while tab.count(css(".topic")) == 0 { carry_on(tab) }
+  tab.click(css(".topic", showing: topic))
+}
+
 pub fn survive_week() -> BrowserTab {
   tab = start()
-  for (choices, topic) in plan {
-    for choice in choices.bytes {
-      while tab.count(css(".swallow")) == 0 { carry_on(tab) }
-      if choice == '!' { speak(tab) } else { swallow(tab) }
-    }
-
-    while tab.count(css(".topic")) == 0 { carry_on(tab) }
-    tab.click(css(".topic", showing: topic))
-  }
-
+  for (choices, topic) in plan { work_day(tab, choices, topic) }
   carry_on(tab)
   tab
 }

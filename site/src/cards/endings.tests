@@ -13,7 +13,12 @@ test "a week that's survived accounts for every unit" {
 
   tab.click("Work a different week")
   expect tab.texts(css(".goodwill")) == ["5", "5", "5", "5"] and tab.count(css(".dollop")) == 0
-  expect tab.texts(css(".ticket b")) != ["Credit", "Respect", "Credit", "Credit", "Credit"]
+  shuffled = tab.texts(css(".ticket b"))
+  expect shuffled != ["Credit", "Respect", "Credit", "Credit", "Credit"]
+
+  tab.click("Start over")
+  tab.click("Back to Monday")
+  expect tab.texts(css(".ticket b")) == shuffled
 }
 
 test "the retort that ends the job comes with a warning" {
@@ -30,3 +35,5 @@ test "the retort that ends the job comes with a warning" {
   tab.click("Try this week again")
   expect tab.texts(css(".ticket b")) == ["Credit", "Respect", "Credit", "Credit", "Credit"]
 }
+
+expect [12, 13, 20, 21].map(ending_for) == [:light, :heavy, :heavy, :leaden]

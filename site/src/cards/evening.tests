@@ -1,5 +1,5 @@
 import test_tabs { css }
-import ../playing { carry_on, speak, start, swallow }
+import ../playing { answer, carry_on, speak, start, swallow, work_day }
 
 with test_tabs
 
@@ -55,4 +55,24 @@ test "a topic in an overfull éclair says that it will burst, and does" {
   carry_on(tab, times: 2)
   expect tab.texts(css(".point b")) == ["Fair +1", "Wrong person −2"]
   expect tab.texts(css(".change")) == ["−1 goodwill with Odile"]
+}
+
+test "a complaint that has gone hard looks it, costs goodwill, and can cost the job" {
+  tab = start()
+  work_day(tab, "...!", "The butter order")
+  work_day(tab, "..!.", "The good whisk")
+  work_day(tab, ".!..", "The new menu")
+  answer(tab, "....")
+  carry_on(tab)
+
+  // Monday's tart and Monday's badge have each had three nights, and been joined by another remark.
+  expect tab.count(css(".counter polygon")) == 2 and tab.count(css(".credit polygon")) == 1
+  expect tab.texts(css(".topic", showing: "The lemon tart"))
+    == ["The lemon tart 3 out of Credit, −1 ♥ You’ll be let go"]
+  expect tab.texts(css(".topic", showing: "The dentist")) == ["The dentist 3 out of Hours, ±0 ♥"]
+
+  tab.click(css(".topic", showing: "The lemon tart"))
+  expect tab.texts(css(".change")) == ["−1 goodwill with Bastien"]
+  carry_on(tab)
+  expect tab.is_visible("Let go on a Thursday")
 }
