@@ -17,7 +17,16 @@ header { display: flex; align-items: baseline; gap: 0.4rem; margin: 0.15rem 0.5r
 h2 { margin: 0; font-size: 1.2rem; font-style: italic }
 .amount, .weight { margin-left: auto; font: 700 0.8125rem var(--font-label); white-space: nowrap }
 .overfull { font: 700 0.6875rem var(--font-label); text-transform: uppercase; color: var(--raspberry) }
-.complaint { display: flex; align-items: baseline; gap: 0.5rem; margin: 0.25rem 0.5rem; font-size: 0.9375rem; line-height: 1.15 }
+
+.complaint {
+  display: flex;
+  align-items: baseline;
+  gap: 0.5rem;
+  margin: 0.25rem 0.5rem;
+  font-size: 0.9375rem;
+  line-height: 1.15;
+}
+
 .complaint q { quotes: none }
 .complaint .weight { font-weight: 400 }
 .habitual { font-weight: 700 }

@@ -44,7 +44,7 @@ pub view Speech(outburst: Outburst) {
   </blockquote>
 }
 
-pub view Reckoning(outburst: Outburst) {
+pub view Reckoning(outburst: Outburst, scene: Scene?) {
   <p class="setting">"Something drips. {outburst.listener.label} takes it point by point."</p>
   for point in reply.points(outburst) {
     <p class="point {point.finding.name}">
@@ -58,6 +58,8 @@ pub view Reckoning(outburst: Outburst) {
   if not asides.is_empty() { <p class="setting aside">{asides.join(" ")}</p> }
   <footer>
     <Change person={outburst.listener} goodwill={outburst.goodwill()}/>
-    <CarryOn label="Fetch a cloth"/>
+    <CarryOn
+      label={if scene is some(:slight(_)) { "Now, where were we?" } else { "Fetch a cloth" }}
+    />
   </footer>
 }

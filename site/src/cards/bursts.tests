@@ -1,5 +1,5 @@
 import test_tabs { css }
-import ../playing { start, swallow }
+import ../playing { answer, carry_on, start, swallow }
 
 test "a Monday of swallowing bursts at Pim, who did none of it" with test_tabs {
   tab = start()
@@ -29,4 +29,16 @@ test "a Monday of swallowing bursts at Pim, who did none of it" with test_tabs {
 
   tab.click("Fetch a cloth")
   expect tab.count(css(".splat")) == 0
+}
+
+test "the slight that set an outburst off still gets its retort" with test_tabs {
+  tab = start()
+
+  // Wednesday's custard overfills Credit, and Thursday's magazine touches it.
+  answer(tab, "...!.!.!...!..")
+  carry_on(tab, times: 2)
+  expect tab.texts(css(".point b")) == ["Fair +2", "Wrong person −1", "Too sweeping −1"]
+  tab.click("Now, where were we?")
+  tab.click(css(".swallow"))
+  expect tab.texts(css(".credit .complaint q")) == ["I mind about the magazine."]
 }

@@ -24,7 +24,7 @@ pub view Card(game: Game) {
         scene={game.scene()}
       />
       :tirade(outburst) => <bursts.Tirade outburst={outburst}/>
-      :reckoning(outburst) => <bursts.Reckoning outburst={outburst}/>
+      :reckoning(outburst) => <bursts.Reckoning outburst={outburst} scene={game.scene()}/>
       :evening => <evening.Evening game={game}/>
       :confided(slight, hardness) => <evening.Confided slight={slight} hardness={hardness}/>
       :dismissed(person) => <endings.Dismissed person={person} day={game.day} ledger={game.ledger}/>

@@ -1,4 +1,14 @@
-.eclair { display: block; width: 100%; overflow: visible; stroke: var(--ink); stroke-width: 2.5; stroke-linejoin: round; stroke-linecap: round; pointer-events: none }
+.eclair {
+  display: block;
+  width: 100%;
+  overflow: visible;
+  stroke: var(--ink);
+  stroke-width: 2.5;
+  stroke-linejoin: round;
+  stroke-linecap: round;
+  pointer-events: none;
+}
+
 .doily { fill: white }
 .pleats { stroke: #d9cfc2; stroke-width: 14; stroke-dasharray: 1.5 9; stroke-linecap: butt }
 .hollow { fill: #f3d9a4; transition: opacity 0.2s }

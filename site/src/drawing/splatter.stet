@@ -5,8 +5,9 @@ import ../rules/outburst { Outburst }
 const golden_angle = 2.39996
 
 const splat = """
-  M-17 -3C-21 -14 -9 -18 -2 -14C5 -21 21 -13 17 -2C21 4 15 7 12 8C14 21 4 21 5 11
-  C3 7 -1 8 -1 13C2 33 -12 33 -9 11C-11 6 -23 8 -17 -3Z
+  M21,-2 Q33,0 21,2 Q8,4 10,10 Q12,16 7,13 Q2,11 -2,19 Q-6,27 -6,17 Q-5,6 -11,7 Q-17,8 -15,4
+  Q-12,0 -22,-8 Q-32,-16 -19,-11 Q-6,-7 -5,-14 Q-5,-21 -1,-16 Q2,-10 9,-15 Q16,-20 12,-12 Q8,-4
+  21,-2Z
   """
 
 pub view Splatter(outburst: Outburst) {
@@ -18,7 +19,7 @@ pub view Splatter(outburst: Outburst) {
     distance = 52.0 + F64(at) * 6.0
     <g transform="translate({distance * angle.cos()} {1.25 * distance * angle.sin() + 12.0})">
       <g class="splat {culprit.name}" style.animation-delay="{at * 45}ms">
-        <path d={splat} transform="rotate({at % 3 * 20 - 20}) scale({1.0 + F64(at % 4) * 0.15})"/>
+        <path d={splat} transform="rotate({at * 67}) scale({0.8 + F64(at % 4) * 0.15})"/>
       </g>
     </g>
   }

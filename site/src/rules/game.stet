@@ -2,7 +2,7 @@
 import json { Json }
 import ./kitchen { Day, Person, Slight, Subject }
 import ./ledger { Ledger }
-import ./lump { Hardness, Remark }
+import ./lump { Hardness }
 import ./outburst { Outburst }
 import ./week { Kindness, Scene, Week }
 
