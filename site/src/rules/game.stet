@@ -94,6 +94,13 @@ pub fn Game.play(edit self, move: Move) -> Bool {
       and @ledger.remarks[id].fate == (if move == :swallow { :held } else { :spoken })
   }
 
+  // The remark that a quiet word is about really does come out.
+  claim if result and @phase is :confided(aired, _) {
+    move is :confide(id)
+      and @ledger.remarks[id].slight == aired
+      and @ledger.remarks[id].fate == :confided
+  }
+
   // The brink always leads to an outburst, at that listener, and nothing else leads to one.
   claim if result and old @phase is :brink(listener, subject) {
     @phase is :tirade(outburst)
