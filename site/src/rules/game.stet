@@ -1,8 +1,9 @@
 // A week in the kitchen, one move at a time.
 import json { Json }
 import ./kitchen { Day, Person, Slight, Subject }
+import ./laws
 import ./ledger { Ledger }
-import ./lump { Hardness }
+import ./lump { Hardness, Remark }
 import ./outburst { Outburst }
 import ./week { Kindness, Scene, Week }
 
@@ -88,6 +89,16 @@ pub fn Game.play(edit self, move: Move) -> Bool {
       and (remark.fate == :held or @ledger.remarks[id] == remark)
   }
 
+  // Only a remark's fate ever changes, and only when it's really aired.
+  claim every id, remark in old @ledger.remarks {
+    @ledger.remarks[id] == Remark { ..remark, fate: laws.fate_due(old self, move, remark) }
+  }
+
+  // A retort is written down only as it's answered, under the day that it really happened.
+  claim every id in old @ledger.remarks.size..@ledger.remarks.size {
+    move is :speak | :swallow and @ledger.remarks[id].day == old @day
+  }
+
   // Nothing gets into an éclair unless the player swallows it.
   claim every id in old @ledger.remarks.size..@ledger.remarks.size {
     old @phase == :choosing(@ledger.remarks[id].slight)
@@ -106,6 +117,7 @@ pub fn Game.play(edit self, move: Move) -> Bool {
     @phase is :tirade(outburst)
       and outburst.listener == listener
       and outburst.subject == subject
+      and outburst.day == old @day
       and @ledger.outbursts == old @ledger.outbursts + [outburst]
   } else {
     @ledger.outbursts == old @ledger.outbursts

@@ -19,6 +19,12 @@ pub type Ledger { pub readonly remarks: List<Remark>, pub readonly outbursts: Li
       }
     }
   }
+  // No remark is put down as burst unless that outburst really aired it.
+  claim every remark in @remarks {
+    if remark.fate is :burst(number) {
+      0 <= number < @outbursts.size and mentions(@outbursts[number], remark.id)
+    }
+  }
 
 pub fn Ledger.new() -> Ledger { Ledger { remarks: [], outbursts: [] } }
 
