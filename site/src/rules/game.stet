@@ -75,7 +75,12 @@ pub table quiet_word_goodwill(hardness: Hardness) -> Int {
 
 // Returns false if the move can't be made now.
 pub fn Game.play(edit self, move: Move) -> Bool {
+  claim result == laws.is_allowed(old self, move)
   claim result or identical(self, old self)
+
+  // The other claims are about calls that return. Only a sum too large for an Int can stop one.
+  claim terminates
+  claim never panics except [Game.earn, Game.goodwill, prelude.Slice.sum]
 
   // Any retort can be spoken, or swallowed.
   claim if old @phase is :choosing(_) and move is :speak | :swallow {
@@ -110,6 +115,16 @@ pub fn Game.play(edit self, move: Move) -> Bool {
     move is :confide(id)
       and @ledger.remarks[id].slight == aired
       and @ledger.remarks[id].fate == :confided
+  }
+
+  // A quiet word about an overfull éclair sets it off at that remark's culprit.
+  claim if result and move is :confide(id) {
+    slight = (old @ledger.remarks)[id].slight
+    if (old @ledger).is_overfull(slight.gripe.subject) {
+      @phase == :brink(slight.culprit, slight.gripe.subject)
+    } else {
+      @phase is :confided(..)
+    }
   }
 
   // The brink always leads to an outburst, at that listener, and nothing else leads to one.

@@ -62,6 +62,18 @@ test "a quiet word about an overfull éclair aims the outburst" {
   expect game.goodwill(:bastien) == 8 and game.day == :tuesday and game.phase == :morning
 }
 
+test "a quiet word sets off an overfull éclair on any evening, even the last" {
+  for day in Day.all {
+    var game = overfilled([])
+    while game.day != day { play(edit game, [:carry_on, :carry_on]) }
+    play(edit game, [:confide(2)])
+    expect game.phase == :brink(:bastien, :credit)
+    play(edit game, [:carry_on, :carry_on, :carry_on])
+    expect game.ledger.filling(:credit) == 0 and game.goodwill(:bastien) == 8
+    expect game.phase == (if day == :sunday { :survived } else { :morning })
+  }
+}
+
 test "a quiet word goes worse the longer it's put off, and there's one a night" {
   for (nights, goodwill) in [(0, 6), (1, 6), (2, 5), (3, 5), (4, 4)] {
     var game = monday([:slight(theft), :slight(slight(:pim, :dumping, 1))])

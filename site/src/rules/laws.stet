@@ -4,6 +4,16 @@
 import ./game { Game, Move }
 import ./lump { Fate, Remark }
 
+// A retort can always go either way, and any held remark can be raised on any evening. Until the
+// week is over, there's always a move to make.
+pub spec fn is_allowed(game: Game, move: Move) -> Bool {
+  match move {
+    :speak | :swallow => game.phase is :choosing(_)
+    :confide(id) => game.phase == :evening and game.ledger.remarks.get(id)?.fate == :held
+    :carry_on => game.phase is not :choosing(_) | :dismissed(_) | :survived
+  }
+}
+
 // Where a remark should be after the move. A held one leaves only by a quiet word about that very
 // remark, or in its own éclair's outburst.
 pub spec fn fate_due(game: Game, move: Move, remark: Remark) -> Fate {

@@ -57,6 +57,8 @@ pub fn Ledger.all_lumps(self) -> List<Lump> { Subject.all.flat_map(subject => @l
 
 // The lump that a remark is in, or none if it isn't being held.
 pub fn Ledger.lump_with(self, id: Int) -> Lump? {
+  claim (result is not none) == (@remarks.get(id)?.fate == :held)
+
   @all_lumps().first_where(lump => lump.remarks.any(remark => remark.id == id))
 }
 
