@@ -45,7 +45,13 @@ pub type Game {
     else => true
   }
 
-pub fn Game.new(week: Week) -> Game { Game { week } }
+pub fn Game.new(week: Week) -> Game {
+  claim result.week == week and result.day == :monday and result.phase == :morning
+  claim result.ledger.remarks.is_empty() and result.ledger.outbursts.is_empty()
+  claim every person: Person { result.goodwill(person) == 5 }
+
+  Game { week }
+}
 
 pub fn Game.scenes(self) -> [Scene] { @week.scenes(@day) }
 
@@ -136,6 +142,19 @@ pub fn Game.play(edit self, move: Move) -> Bool {
       and @ledger.outbursts == old @ledger.outbursts + [outburst]
   } else {
     @ledger.outbursts == old @ledger.outbursts
+  }
+
+  // Each speech is given once, and then answered once.
+  claim if result { (@phase is :tirade(_)) == (old @phase is :brink(..)) }
+  claim if result and old @phase is :tirade(outburst) { @phase == :reckoning(outburst) }
+  claim if result and @phase is :reckoning(outburst) { old @phase == :tirade(outburst) }
+
+  // Goodwill changes by just what's due, and only for the person that it's due to.
+  claim if result {
+    every person: Person {
+      @goodwill(person)
+        == (old self).goodwill(person) + laws.goodwill_due(old self, move, @phase, person)
+    }
   }
 
   match (copy @phase, move) {

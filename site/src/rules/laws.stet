@@ -1,8 +1,10 @@
 // What a move should do, as README.md and the rules sheet tell it. Game.play's claims hold it to
 // these. They never run, and the game mustn't be written in terms of them, or one slip would change
 // both.
-import ./game { Game, Move }
-import ./lump { Fate, Remark }
+import ./game { Game, Move, Phase }
+import ./kitchen { Person }
+import ./lump { Fate, Lump, Remark }
+import ./outburst { Outburst }
 
 // A retort can always go either way, and any held remark can be raised on any evening. Until the
 // week is over, there's always a move to make.
@@ -26,4 +28,25 @@ pub spec fn fate_due(game: Game, move: Move, remark: Remark) -> Fate {
     (:brink(_, touched), :carry_on) if touched == subject => :burst(game.ledger.outbursts.size)
     else => :held
   }
+}
+
+// What one person's goodwill should change by, when the move leads to the phase `next`.
+pub spec fn goodwill_due(game: Game, move: Move, next: Phase, person: Person) -> Int {
+  match (game.phase, move, next) {
+    (:choosing(slight), :speak, _) if slight.culprit == person => -slight.barb
+    (:tirade(outburst), _, _) if outburst.listener == person => outburst.goodwill()
+    (_, _, :kindness(kindness)) if kindness.friend == person => 1
+    (_, _, :confided(slight, :particular)) if slight.culprit == person => 1
+    (_, _, :confided(slight, :sweeping)) if slight.culprit == person => -1
+    else => 0
+  }
+}
+
+// A listener gives 1 for each remark that was their own fault, and takes 1 for each that wasn't. A
+// sweeping accusation costs 1 more, unless two of its remarks were theirs.
+pub spec fn score(outburst: Outburst, accusation: Lump) -> Int {
+  theirs = accusation.remarks.count(remark => remark.slight.culprit == outburst.listener)
+  others = accusation.remarks.count(remark => remark.slight.culprit != outburst.listener)
+  is_unfair = accusation.hardness(outburst.day) == :sweeping and theirs < 2
+  theirs - others - (if is_unfair { 1 } else { 0 })
 }

@@ -1,5 +1,6 @@
 // What comes out of a burst éclair, and how the listener judges it.
 import ./kitchen { Day, Person, Subject }
+import ./laws
 import ./lump { Lump, Remark }
 
 // Each lump that was in the éclair becomes one accusation.
@@ -28,6 +29,7 @@ pub fn Outburst.verdict(self, accusation: Lump) -> Verdict {
   }
 
   claim result.owned.size + result.disowned.size == accusation.remarks.size
+  claim result.goodwill() == laws.score(self, accusation)
 
   var owned = List<Remark>(), disowned = List<Remark>()
   for remark in accusation.remarks {
@@ -44,6 +46,8 @@ pub fn Verdict.goodwill(self) -> Int {
 
 // How much the listener's goodwill rises, or falls if this is negative.
 pub fn Outburst.goodwill(self) -> Int {
+  claim result == @accusations.sum(accusation => laws.score(self, accusation))
+
   @accusations.sum(accusation => @verdict(accusation).goodwill())
 }
 
