@@ -35,7 +35,8 @@ pub type Game {
   pub readonly position: Size = 0,
   pub readonly phase: Phase = :morning,
   pub readonly ledger: Ledger = Ledger(),
-  goodwill_earned: Map<Person, Int> = Map(),
+  // Anybody who isn't in here still has the goodwill that they started with.
+  standings: Map<Person, Int> = Map(),
 }
   // An éclair bursts only if it's overfull, and nobody gets past one that is.
   claim match @phase {
@@ -43,6 +44,13 @@ pub type Game {
     :choosing(slight) => not @ledger.is_overfull(slight.gripe.subject)
     :kindness(kindness) => not @ledger.is_overfull(kindness.subject)
     else => true
+  }
+  claim laws.is_on_script(self)
+  // Somebody's goodwill can only be gone while the player is seeing why, or has been let go for it.
+  claim match @phase {
+    :spoke(_) | :reckoning(_) | :confided(..) => true
+    :dismissed(person) => @goodwill(person) <= 0
+    else => every person: Person { @goodwill(person) > 0 }
   }
 
 pub fn Game.new(week: Week) -> Game {
@@ -63,9 +71,7 @@ pub fn Game.outburst(self) -> Outburst? {
   if @phase is :tirade(outburst) | :reckoning(outburst) { outburst } else { none }
 }
 
-pub fn Game.goodwill(self, person: Person) -> Int {
-  starting_goodwill + (@goodwill_earned.get(person) else 0)
-}
+pub fn Game.goodwill(self, person: Person) -> Int { @standings.get(person) else starting_goodwill }
 
 // Somebody who has no goodwill left, which ends the apprenticeship.
 pub fn Game.enemy(self) -> Person? { Person.all.first_where(person => @goodwill(person) <= 0) }
@@ -86,7 +92,7 @@ pub fn Game.play(edit self, move: Move) -> Bool {
 
   // The other claims are about calls that return. Only a sum too large for an Int can stop one.
   claim terminates
-  claim never panics except [Game.earn, Game.goodwill, prelude.Slice.sum]
+  claim never panics except [Game.earn, prelude.Slice.sum]
 
   // Any retort can be spoken, or swallowed.
   claim if old @phase is :choosing(_) and move is :speak | :swallow {
@@ -157,8 +163,18 @@ pub fn Game.play(edit self, move: Move) -> Bool {
     }
   }
 
+  // The player is let go just when somebody has no goodwill left. Otherwise the week goes on.
+  claim @week == old @week
+  claim if result {
+    if any person: Person { (old self).goodwill(person) <= 0 } {
+      @phase is :dismissed(_) and @day == old @day
+    } else {
+      laws.is_next(old self, move, self)
+    }
+  }
+
   match (copy @phase, move) {
-    (:morning, :carry_on) => @begin_scene()
+    (:morning, :carry_on) => @begin_scene(0)
     (:choosing(slight), :speak) => @speak(slight)
     (:choosing(slight), :swallow) => @swallow(slight)
     (:brink(listener, subject), :carry_on) =>
@@ -174,45 +190,56 @@ pub fn Game.play(edit self, move: Move) -> Bool {
 }
 
 fn Game.earn(edit self, person: Person, goodwill: Int) {
-  @goodwill_earned.get_or_insert(person, 0) += goodwill
+  // These are the cards that show a change in goodwill.
+  proved require @phase is :spoke(_) | :reckoning(_) | :confided(..)
+    or (@phase is :kindness(_) and goodwill >= 0)
+
+  @standings.get_or_insert(person, starting_goodwill) += goodwill
 }
 
-fn Game.begin_scene(edit self) {
+fn Game.begin_scene(edit self, position: Size) {
+  proved require every person: Person { @goodwill(person) > 0 }
+
   // An overfull éclair goes off at whoever touches its subject.
   claim if @scene() is some(next) and @ledger.is_overfull(next.subject()) {
     @phase == :brink(next.speaker(), next.subject())
   }
 
-  match @scene() {
-    none => @phase = :evening
-    some(scene) if @ledger.is_overfull(scene.subject()) => {
-      @phase = :brink(scene.speaker(), scene.subject())
-    }
-    some(:slight(slight)) => @phase = :choosing(slight)
-    some(:kindness(kindness)) => {
-      @earn(kindness.friend, kindness_goodwill)
-      @phase = :kindness(kindness)
-    }
+  @phase = match @scenes().get(position) {
+    none => :evening
+    some(scene) if @ledger.is_overfull(scene.subject()) => :brink(scene.speaker(), scene.subject())
+    some(:slight(slight)) => :choosing(slight)
+    some(:kindness(kindness)) => :kindness(kindness)
   }
+
+  @position = position
+  if copy @phase is :kindness(kindness) { @earn(kindness.friend, kindness_goodwill) }
 }
 
 fn Game.speak(edit self, slight: Slight) {
+  proved require @phase == :choosing(slight)
+
   @ledger.speak(slight, @day)
   @phase = :spoke(slight)
   @earn(slight.culprit, -slight.barb)
 }
 
 fn Game.swallow(edit self, slight: Slight) {
+  proved require @phase == :choosing(slight)
+
   @ledger.swallow(slight, @day)
   @phase = :swallowed(slight)
 }
 
 fn Game.hear_answer(edit self, outburst: Outburst) {
-  @earn(outburst.listener, outburst.goodwill())
+  proved require @phase == :tirade(outburst)
+
   @phase = :reckoning(outburst)
+  @earn(outburst.listener, outburst.goodwill())
 }
 
 fn Game.confide(edit self, id: Int) -> Bool {
+  proved require @phase == :evening
   claim if result
       and (old @ledger.remarks).get(id) is some(remark)
       and (old @ledger).is_overfull(remark.slight.gripe.subject) {
@@ -240,8 +267,8 @@ fn Game.move_on(edit self) {
     @phase = :dismissed(person)
   } else if @scene() is some(scene) {
     // An outburst ruins a kindness, but a slight that it interrupted still needs its answer.
-    if not (@phase is :reckoning(_) and scene is :slight(_)) { @position += 1 }
-    @begin_scene()
+    is_unanswered = @phase is :reckoning(_) and scene is :slight(_)
+    @begin_scene(if is_unanswered { @position } else { @position + 1 })
   } else if @day.next() is some(tomorrow) {
     (@day, @position, @phase) = (tomorrow, 0, :morning)
   } else {

@@ -2,7 +2,7 @@
 // these. They never run, and the game mustn't be written in terms of them, or one slip would change
 // both.
 import ./game { Game, Move, Phase }
-import ./kitchen { Person }
+import ./kitchen { Person, Subject }
 import ./lump { Fate, Lump, Remark }
 import ./outburst { Outburst }
 
@@ -49,4 +49,53 @@ pub spec fn score(outburst: Outburst, accusation: Lump) -> Int {
   others = accusation.remarks.count(remark => remark.slight.culprit != outburst.listener)
   is_unfair = accusation.hardness(outburst.day) == :sweeping and theirs < 2
   theirs - others - (if is_unfair { 1 } else { 0 })
+}
+
+// What's happening belongs to the scene that the day has reached. So nothing bursts at a bystander,
+// and there's no quiet word, or contract, before the day's work is done.
+pub spec fn is_on_script(game: Game) -> Bool {
+  match game.phase {
+    :morning => game.position == 0
+    :choosing(slight) | :spoke(slight) | :swallowed(slight) => game.scene() == :slight(slight)
+    :kindness(kindness) => game.scene() == :kindness(kindness)
+    :brink(listener, subject) => can_burst_at(game, listener, subject)
+    :tirade(outburst) | :reckoning(outburst) => can_burst_at(
+      game, outburst.listener, outburst.subject,
+    ) and game.ledger.filling(outburst.subject) == 0
+    :evening | :confided(..) | :survived => game.scene() is none
+    :dismissed(_) => true
+  }
+}
+
+spec fn can_burst_at(game: Game, listener: Person, subject: Subject) -> Bool {
+  match game.scene() {
+    some(:slight(slight)) => listener == slight.culprit and subject == slight.gripe.subject
+    some(:kindness(kindness)) => listener == kindness.friend and subject == kindness.subject
+    none => true  // In the evening, the quiet word decides.
+  }
+}
+
+// The order of the week. No scene or day is skipped or repeated, and an evening has one quiet word.
+pub spec fn is_next(before: Game, move: Move, after: Game) -> Bool {
+  stays = after.day == before.day and after.position == before.position
+  advances = after.day == before.day and after.position == before.position + 1
+  match (before.phase, move, before.scene()) {
+    (:choosing(slight), :speak, _) => stays and after.phase == :spoke(slight)
+    (:choosing(slight), :swallow, _) => stays and after.phase == :swallowed(slight)
+    (:brink(..) | :tirade(_), _, _) | (:evening, :confide(_), _) => stays
+    (:reckoning(_), _, some(:slight(slight))) => stays and after.phase == :choosing(slight)
+    (:morning, _, _) => stays and is_opening(after)
+    (_, _, some(_)) => advances and is_opening(after)
+    (_, _, none) if before.day == :sunday => stays and after.phase == :survived
+    (_, _, none) => Int(after.day) == Int(before.day) + 1 and after.phase == :morning
+  }
+}
+
+// Whether a scene, or the evening, has just begun.
+spec fn is_opening(game: Game) -> Bool {
+  if game.scene() is none {
+    game.phase == :evening
+  } else {
+    game.phase is :choosing(_) | :kindness(_) | :brink(..)
+  }
 }
