@@ -45,6 +45,11 @@ pub type Game {
     :kindness(kindness) => not @ledger.is_overfull(kindness.subject)
     else => true
   }
+  // The remarks are in the order of their days, and none is from the future.
+  claim every later, remark in @ledger.remarks {
+    Int(remark.day) <= Int(@day)
+      and every earlier in 0..later { Int(@ledger.remarks[earlier].day) <= Int(remark.day) }
+  }
   claim laws.is_on_script(self)
   // Somebody's goodwill can only be gone while the player is seeing why, or has been let go for it.
   claim match @phase {
@@ -129,13 +134,14 @@ pub fn Game.play(edit self, move: Move) -> Bool {
       and @ledger.remarks[id].fate == :confided
   }
 
-  // A quiet word about an overfull éclair sets it off at that remark's culprit.
+  // A quiet word about an overfull éclair sets it off at that remark's culprit. Any other goes as
+  // well as the remark's own lump allows.
   claim if result and move is :confide(id) {
     slight = (old @ledger.remarks)[id].slight
     if (old @ledger).is_overfull(slight.gripe.subject) {
       @phase == :brink(slight.culprit, slight.gripe.subject)
     } else {
-      @phase is :confided(..)
+      @phase == :confided(slight, laws.hardness_due((old @ledger).held_about(slight.gripe), @day))
     }
   }
 

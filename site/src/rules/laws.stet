@@ -2,8 +2,8 @@
 // these. They never run, and the game mustn't be written in terms of them, or one slip would change
 // both.
 import ./game { Game, Move, Phase }
-import ./kitchen { Person, Subject }
-import ./lump { Fate, Lump, Remark }
+import ./kitchen { Day, Person, Subject }
+import ./lump { Fate, Hardness, Lump, Remark }
 import ./outburst { Outburst }
 
 // A retort can always go either way, and any held remark can be raised on any evening. Until the
@@ -28,6 +28,16 @@ pub spec fn fate_due(game: Game, move: Move, remark: Remark) -> Fate {
     (:brink(_, touched), :carry_on) if touched == subject => :burst(game.ledger.outbursts.size)
     else => :held
   }
+}
+
+// A lump sets a step with each night since its first remark, and with each remark that joins it.
+// After two steps it says "you keep", and after four it's sweeping.
+pub spec fn hardness_due(remarks: [Remark], today: Day) -> Hardness {
+  require not remarks.is_empty()
+
+  nights = Int(today) - Int(remarks[0].day)
+  steps = nights + remarks[1..].size
+  if steps >= 4 { :sweeping } else if steps >= 2 { :habitual } else { :particular }
 }
 
 // What one person's goodwill should change by, when the move leads to the phase `next`.

@@ -1,6 +1,6 @@
 // The record of every retort of the week. The éclairs are worked out from it, and hold nothing of
 // their own, so they can't disagree with it.
-import ./kitchen { Day, Person, Slight, Subject }
+import ./kitchen { Day, Gripe, Person, Slight, Subject }
 import ./lump { Lump, Remark, merge }
 import ./outburst { Outburst }
 
@@ -35,22 +35,60 @@ fn is_inside(remark: Remark, subject: Subject) -> Bool {
 pub fn Ledger.held(self) -> List<Remark> { @remarks.filter(remark => remark.fate == :held) }
 
 pub fn Ledger.filling(self, subject: Subject) -> Int {
+  claim result
+    == @remarks
+      .filter(remark => remark.fate == :held and remark.slight.gripe.subject == subject)
+      .sum(remark => remark.slight.units)
+
   @remarks.sum(remark => if is_inside(remark, subject) { remark.slight.units } else { 0 })
 }
 
-pub fn Ledger.total_filling(self) -> Int { Subject.all.sum(subject => @filling(subject)) }
+pub fn Ledger.total_filling(self) -> Int {
+  // Every held unit is in exactly one éclair.
+  claim result == @remarks.sum(remark => if remark.fate == :held { remark.slight.units } else { 0 })
 
-pub fn Ledger.is_overfull(self, subject: Subject) -> Bool { @filling(subject) > capacity }
+  Subject.all.sum(subject => @filling(subject))
+}
+
+pub fn Ledger.is_overfull(self, subject: Subject) -> Bool {
+  claim result == (@filling(subject) >= 9)
+
+  @filling(subject) > capacity
+}
 
 fn Ledger.inside(self, subject: Subject) -> List<Remark> {
   @remarks.filter(remark => is_inside(remark, subject))
 }
 
+// The remarks that should have merged into one lump.
+pub spec fn Ledger.held_about(self, gripe: Gripe) -> [Remark] {
+  @remarks.filter(remark => remark.fate == :held and remark.slight.gripe == gripe)
+}
+
 // What's inside one éclair, with similar complaints merged.
 pub fn Ledger.lumps(self, subject: Subject) -> List<Lump> {
   claim result.sum(lump => lump.units()) == @filling(subject)
+  claim every lump in result {
+    lump.gripe.subject == subject and lump.remarks == @held_about(lump.gripe)
+  }
+
+  prove every gripe: Gripe {
+    if gripe.subject == subject {
+      @inside(subject).filter(remark => remark.slight.gripe == gripe) == @held_about(gripe)
+    }
+  } by {
+    gripe_is_in_one_eclair(@remarks, gripe)
+  }
 
   merge(@inside(subject))
+}
+
+proof fn gripe_is_in_one_eclair(remarks: [Remark], gripe: Gripe) {
+  spec inside = remarks.filter(remark => is_inside(remark, gripe.subject))
+  claim inside.filter(remark => remark.slight.gripe == gripe)
+    == remarks.filter(remark => remark.fate == :held and remark.slight.gripe == gripe)
+
+  if not remarks.is_empty() { gripe_is_in_one_eclair(remarks[..remarks.size - 1], gripe) }
 }
 
 pub fn Ledger.all_lumps(self) -> List<Lump> { Subject.all.flat_map(subject => @lumps(subject)) }
@@ -58,6 +96,7 @@ pub fn Ledger.all_lumps(self) -> List<Lump> { Subject.all.flat_map(subject => @l
 // The lump that a remark is in, or none if it isn't being held.
 pub fn Ledger.lump_with(self, id: Int) -> Lump? {
   claim (result is not none) == (@remarks.get(id)?.fate == :held)
+  claim if result is some(lump) { lump.remarks == @held_about(@remarks[id].slight.gripe) }
 
   @all_lumps().first_where(lump => lump.remarks.any(remark => remark.id == id))
 }
@@ -99,6 +138,7 @@ pub fn Ledger.burst(edit self, subject: Subject, listener: Person, day: Day) -> 
   proved require @is_overfull(subject)
   claim result.subject == subject and result.listener == listener and result.day == day
   claim @outbursts == old @outbursts + [result]
+  claim result.accusations == (old self).lumps(subject)
 
   // Every unit comes out, and no other remark is disturbed.
   claim result.units() == (old self).filling(subject) and @filling(subject) == 0

@@ -1,3 +1,4 @@
+import ./lump { Hardness }
 import ./samples { slight }
 
 test "a swallowed remark fills its own éclair, and a spoken one fills none" {
@@ -43,6 +44,17 @@ test "a complaint hardens sooner in company" {
   expect ledger.lumps(:bench)[0].hardness(:tuesday) == :habitual
   ledger.swallow(slight(:mimi, :dumping, 1), :wednesday)
   expect ledger.lumps(:bench)[0].hardness(:wednesday) == :sweeping
+}
+
+test "letting out the oldest remark softens the rest most" {
+  for (id, hardness) in [(0, Hardness.particular), (1, Hardness.habitual)] {
+    var ledger = Ledger()
+    ledger.swallow(slight(:pim, :dumping, 1), :monday)
+    ledger.swallow(slight(:mimi, :dumping, 1), :thursday)
+    expect ledger.lumps(:bench)[0].hardness(:thursday) == :sweeping
+    expect ledger.confide(id)
+    expect ledger.lumps(:bench)[0].hardness(:thursday) == hardness
+  }
 }
 
 test "a quiet word lets out one remark, once" {

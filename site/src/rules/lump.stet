@@ -1,5 +1,6 @@
 // Remarks, and the lumps that they merge into inside an éclair.
 import ./kitchen { Day, Gripe, Slight }
+import ./laws
 
 // A retort is spoken at once, or swallowed and held. A held one can later be aired, in a quiet word
 // or in an outburst, which is given by its place among the week's outbursts.
@@ -36,6 +37,11 @@ pub fn merge(remarks: [Remark]) -> List<Lump> {
     every earlier in 0..later { result[earlier].gripe != result[later].gripe }
   }
 
+  // A lump has each of its remarks once, and in order, so its first is its oldest.
+  claim every lump in result {
+    lump.remarks == remarks.filter(remark => remark.slight.gripe == lump.gripe)
+  }
+
   var lumps = List<Lump>()
   for remark in remarks {
     gripe = remark.slight.gripe
@@ -51,6 +57,8 @@ pub fn merge(remarks: [Remark]) -> List<Lump> {
 
 // A lump sets a little with each remark that joins it, and with each night since its oldest one.
 pub fn Lump.hardness(self, today: Day) -> Hardness {
+  claim if not @remarks.is_empty() { result == laws.hardness_due(@remarks, today) }
+
   oldest = @remarks.first() else return :particular
   hardness_after(@remarks.size - 1 + Int(today) - Int(oldest.day))
 }

@@ -10,6 +10,14 @@ pub fn Tally.new(remarks: [Remark]) -> Tally {
   claim result.swallowed()
     == remarks.sum(remark => if remark.fate == :spoken { 0 } else { remark.slight.units })
 
+  // Each is counted under what really became of it.
+  claim result.held
+    == remarks.sum(remark => if remark.fate == :held { remark.slight.units } else { 0 })
+  claim result.confided
+    == remarks.sum(remark => if remark.fate == :confided { remark.slight.units } else { 0 })
+  claim result.burst
+    == remarks.sum(remark => if remark.fate is :burst(_) { remark.slight.units } else { 0 })
+
   var tally = Tally {}
   for remark in remarks {
     match remark.fate {
