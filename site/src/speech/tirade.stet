@@ -14,13 +14,19 @@ pub fn compose(outburst: Outburst) -> Tirade {
   // The speech has a passage for each accusation, and no others.
   claim result.passages.size == outburst.accusations.size
 
+  // Each passage gives its own accusation's evidence, dated from the day of the speech.
+  claim every at, lump in outburst.accusations {
+    result.passages[at].charge == charge(lump, outburst.day)
+      and result.passages[at].evidence == evidence(lump, outburst.day).join(" ")
+  }
+
   var passages = List<Passage>()
   for at, lump in outburst.accusations {
     heaviest = lump.remarks.max_by(remark => remark.slight.units) else panic("a lump is empty")
     passages.push(Passage {
       lead_in: if at == 0 { "" } else { "And another thing!" },
       charge: charge(lump, outburst.day),
-      evidence: evidence(lump, outburst.day),
+      evidence: evidence(lump, outburst.day).join(" "),
       retort: "{preamble(at)} “{heaviest.slight.words.retort}”",
     })
   }
@@ -46,20 +52,48 @@ pub fn charge(lump: Lump, today: Day) -> Text {
   }
 }
 
-// The apprentice is past caring who did what, so every deed is put to the listener.
-fn evidence(lump: Lump, today: Day) -> Text {
-  var sentences = List<Text>()
-  for at, remark in lump.remarks {
-    is_same_day = at > 0 and lump.remarks[at - 1].day == remark.day
-    time = if is_same_day { "then" } else { day_name(remark.day, today) }
-    is_climax = at > 0 and at == lump.remarks.size - 1
-    deed = remark.slight.words.deed
-    sentences.push(
-      if is_climax { "And {time} you {deed}!" } else { "{capitalized(time)} you {deed}." }
-    )
-  }
+fn evidence(lump: Lump, today: Day) -> List<Text> {
+  // There's a sentence for each remark, and no others.
+  claim result.size == lump.remarks.size
+  claim every at, sentence in result { sentence == testimony(lump, at, today) }
 
-  sentences.join(" ")
+  List.filled_by(lump.remarks.size, at => testimony(lump, at, today))
+}
+
+// The apprentice is past caring who did what, so every deed is put to the listener.
+fn testimony(lump: Lump, at: Int, today: Day) -> Text {
+  require 0 <= at < lump.remarks.size
+
+  // It says just what was done, and when.
+  spec done = lump.remarks[at].slight.words.deed
+  spec when = time_due(lump, at, today)
+  claim result == "{capitalized(when)} you {done}." or result == "And {when} you {done}!"
+
+  remark = lump.remarks[at]
+  is_same_day = at > 0 and lump.remarks[at - 1].day == remark.day
+  time = if is_same_day { "then" } else { day_name(remark.day, today) }
+  is_climax = at > 0 and at == lump.remarks.size - 1
+  deed = remark.slight.words.deed
+  if is_climax { "And {time} you {deed}!" } else { "{capitalized(time)} you {deed}." }
+}
+
+// "Then" means the same day as the deed before.
+spec fn time_due(lump: Lump, at: Int, today: Day) -> Str {
+  require 0 <= at < lump.remarks.size
+
+  day = lump.remarks[at].day
+  match day {
+    _ if lump.remarks.get(at - 1)?.day == day => "then"
+    _ if day == today => "today"
+    _ if day.next() == today => "yesterday"
+    :monday => "on Monday"
+    :tuesday => "on Tuesday"
+    :wednesday => "on Wednesday"
+    :thursday => "on Thursday"
+    :friday => "on Friday"
+    :saturday => "on Saturday"
+    :sunday => "on Sunday"
+  }
 }
 
 fn day_name(day: Day, today: Day) -> Text {

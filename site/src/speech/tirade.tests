@@ -1,4 +1,5 @@
-import ../rules/samples { credit_outburst }
+import ../rules/ledger { Ledger }
+import ../rules/samples { credit_outburst, slight }
 
 test "a tirade is built from the remarks that were swallowed" {
   expect compose(credit_outburst(:pim, :wednesday)).passages == [
@@ -14,6 +15,23 @@ test "a tirade is built from the remarks that were swallowed" {
       evidence: "Yesterday you did the order.",
       retort: "And did I say this? I did not: “Not the order.”",
     },
+  ]
+}
+
+test "each deed is given the day that it was done" {
+  var ledger = Ledger()
+  for at, day in Day.all {
+    ledger.swallow(slight(:pim, :dumping, 1, "pan {at + 1}"), day)
+  }
+
+  expect evidence(ledger.lumps(:bench)[0], :sunday) == [
+    "On Monday you did the pan 1.",
+    "On Tuesday you did the pan 2.",
+    "On Wednesday you did the pan 3.",
+    "On Thursday you did the pan 4.",
+    "On Friday you did the pan 5.",
+    "Yesterday you did the pan 6.",
+    "And today you did the pan 7!",
   ]
 }
 

@@ -1,13 +1,15 @@
 // Plays real weeks at random, and holds the words of each outburst to a plain list of what's been
-// swallowed. The proofs stop short of the words.
+// swallowed. Of those words, the proofs only cover the evidence.
 import random
 import ../rules/game { Game, Move }
-import ../rules/kitchen { Slight }
+import ../rules/kitchen { Day, Slight }
 import ../rules/outburst { Outburst }
 import ../script/deal { deal }
 import ../script/script { slights }
 import ./reply { Finding, points }
 import ./tirade { compose }
+
+data Grievance { slight: Slight, day: Day }
 
 fn names(outburst: Outburst, finding: Finding, slight: Slight) -> Bool {
   point = points(outburst).first_where(made => made.finding == finding) else return false
@@ -25,21 +27,62 @@ fn check_words(outburst: Outburst, swallowed: [Slight]) {
   }
 }
 
+// The day that a listener would take a deed to be from, which is the last one named before it.
+fn day_heard(speech: Str, deed: Str, today: Day) -> Day? {
+  var heard: Day? = none
+  for word in speech.cut_text(deed).0.lower_ascii().words() {
+    heard = match word {
+      "today" => today
+      "yesterday" => Day.all.get(Int(today) - 1)
+      else => Day.from_name(word) else heard
+    }
+  }
+
+  heard
+}
+
+// Whom the listener names next, after saying that a matter wasn't theirs.
+fn culprit_heard(outburst: Outburst, matter: Str) -> Text? {
+  point = try points(outburst).first_where(made => made.finding == :misaimed)
+  answer = point.text.lower_ascii()
+  after_matter = try answer.cut_text(matter).1
+  (try after_matter.cut_text("? that was ").1).cut('.').0
+}
+
+fn check_particulars(outburst: Outburst, swallowed: [Grievance], today: Day) {
+  speech = compose(outburst).transcript()
+  due = swallowed.filter(held => held.slight.gripe.subject == outburst.subject)
+  for held in due {
+    expect day_heard(speech, held.slight.words.deed, today) == held.day
+  }
+
+  others = due.filter(held => held.slight.culprit != outburst.listener)
+  for held in others {
+    expect culprit_heard(outburst, held.slight.words.matter) == held.slight.culprit.name
+  }
+
+  for point in points(outburst) {
+    if point.finding == :fair { expect point.goodwill == due.size - others.size }
+    if point.finding == :misaimed { expect point.goodwill == -others.size }
+  }
+}
+
 test "a speech and its answer name just what was swallowed and not yet aired" {
   var rng = random.new(1), outbursts = 0
   for week in 1..=40 {
-    var game = Game(deal(week)), swallowed = List<Slight>()
+    var game = Game(deal(week)), swallowed = List<Grievance>()
     while not game.is_over() {
       var move = Move.carry_on
       if game.phase is :choosing(slight) {
         move = if rng.chance(0.85) { :swallow } else { :speak }
-        if move == :swallow { swallowed.push(slight) }
+        if move == :swallow { swallowed.push(Grievance { slight, day: game.day }) }
       } else if game.phase is :tirade(outburst) {
-        check_words(outburst, swallowed)
-        swallowed.retain(slight => slight.gripe.subject != outburst.subject)
+        check_words(outburst, swallowed.map(held => held.slight))
+        check_particulars(outburst, swallowed, game.day)
+        swallowed.retain(held => held.slight.gripe.subject != outburst.subject)
         outbursts += 1
       } else if game.phase is :confided(aired, _) {
-        swallowed.retain(slight => slight != aired)
+        swallowed.retain(held => held.slight != aired)
       } else if game.phase == :evening and rng.choice(game.ledger.held()) is some(remark) {
         move = :confide(remark.id)
       }
@@ -47,7 +90,7 @@ test "a speech and its answer name just what was swallowed and not yet aired" {
       expect game.play(move)
     }
 
-    expect game.ledger.total_filling() == swallowed.sum(slight => slight.units)
+    expect game.ledger.total_filling() == swallowed.sum(held => held.slight.units)
   }
 
   expect outbursts > 40
