@@ -1,23 +1,58 @@
 // Plays whole weeks in different styles, to check that the game rewards thought.
 import ../rules/game { Game, Move, quiet_word_goodwill }
+import ../rules/kitchen { Person, Subject }
 import ../rules/ledger { capacity }
 import ../rules/lump { Remark }
+import ../rules/outburst { Outburst }
 import ./deal { deal }
 
-type Style = blunt | silent | thoughtful
+type Style =
+  // Says every retort.
+  | blunt
+  // Swallows every retort, and never has a quiet word.
+  | silent
+  // Swallows every retort, and picks each evening's word with care.
+  | tactful
+  // Swallows what fits, and has a quiet word each evening.
+  | thoughtful
 
 fn worth(game: Game, remark: Remark) -> Int {
   lump = game.ledger.lump_with(remark.id) else return -9
   remark.slight.units + 2 * quiet_word_goodwill(lump.hardness(game.day))
 }
 
+// How good things would look after a quiet word. This uses only what a player can see that evening:
+// the éclairs, the goodwill and tomorrow's tickets.
+fn outlook(game: Game, remark: Remark) -> (Int, Int) {
+  var trial = copy game
+  expect trial.play(:confide(remark.id))
+  while trial.phase is :brink(..) | :tirade(_) { expect trial.play(:carry_on) }
+
+  var goodwills = Person.all.map(person => trial.goodwill(person))
+  if trial.day.next() is some(day) {
+    for subject in Subject.all {
+      if not trial.ledger.is_overfull(subject) { continue }
+      ticket = trial.week.scenes(day).first_where(scene => scene.subject() == subject) else continue
+      listener = ticket.speaker()
+      outburst = Outburst { day, subject, listener, accusations: trial.ledger.lumps(subject) }
+      goodwills[Int(listener)] += outburst.goodwill()
+    }
+  }
+
+  (goodwills.sorted()[0], 2 * goodwills.sum() - trial.ledger.total_filling())
+}
+
 fn choose(game: Game, style: Style) -> Move {
   match (game.phase, style) {
     (:choosing(_), :blunt) => :speak
-    (:choosing(_), :silent) => :swallow
+    (:choosing(_), :silent | :tactful) => :swallow
     (:choosing(slight), :thoughtful) => {
       fits = game.ledger.filling(slight.gripe.subject) + slight.units <= capacity
       if fits or game.goodwill(slight.culprit) <= slight.barb { :swallow } else { :speak }
+    }
+    (:evening, :tactful) => {
+      best = game.ledger.held().max_by(remark => outlook(game, remark)) else return :carry_on
+      :confide(best.id)
     }
     (:evening, :thoughtful) => {
       best = game.ledger.held().max_by(remark => worth(game, remark)) else return :carry_on
@@ -33,16 +68,21 @@ fn survives(week: Int, style: Style) -> Bool {
   game.phase == :survived
 }
 
-fn weeks_survived(style: Style) -> Int {
-  List.filled_by(50, at => at + 1).count(week => survives(week, style))
+fn weeks_survived(style: Style, out_of: Size = 50) -> Int {
+  List.filled_by(out_of, at => at + 1).count(week => survives(week, style))
 }
 
-test "the first week can be survived, but not by always speaking or always swallowing" {
-  expect Style.all.filter(style => survives(1, style)) == [:thoughtful]
+test "the first week can be survived, but not by saying everything or saying nothing" {
+  expect Style.all.filter(style => survives(1, style)) == [:tactful, :thoughtful]
 }
 
 test "so can most shuffled weeks" {
   expect weeks_survived(:blunt) == 0
   expect weeks_survived(:silent) <= 12
   expect weeks_survived(:thoughtful) >= 30
+}
+
+test "each style survives as many weeks as README.md says" {
+  set_time_limit(120s)
+  expect Style.all.map(style => weeks_survived(style, out_of: 500)) == [0, 96, 425, 340]
 }
