@@ -1,5 +1,14 @@
-// Steps that the page tests share. They all play the first week, which is the same every time.
+// Steps that the page tests share. Most play the first week, which is the same every time.
 import test_tabs { BrowserTab, css, open_tab }
+
+pub const save_key = "everything-you-didnt-say"
+
+pub fn open_save(text: Str) -> BrowserTab {
+  tab = open_tab("/")
+  tab.store(:local, save_key, text)
+  tab.reload()
+  tab
+}
 
 pub fn start() -> BrowserTab {
   tab = open_tab("/")

@@ -1,0 +1,188 @@
+// Plays whole weeks on the page, beside a game of the test's own, and reads every screen back. The
+// proofs are about the game, and can't say that the page shows it truly.
+import random
+import test_tabs { BrowserTab, css }
+import ./playing { open_save }
+import ./rules/game { Game, Move }
+import ./rules/kitchen { Person, Subject }
+import ./rules/lump { Fate }
+import ./script/deal { deal }
+import ./speech/prose { capitalized, signed, units }
+import ./speech/reply { points }
+import ./speech/tirade { compose }
+
+fn after(game: Game, move: Move) -> Game {
+  var next = game
+  expect next.play(move)
+  next
+}
+
+fn change(before: Game, now: Game, person: Person) -> Text {
+  signed(now.goodwill(person) - before.goodwill(person))
+}
+
+fn button(game: Game, move: Move) -> Text {
+  match move {
+    :carry_on => css(".carry-on")
+    :speak => css(".say")
+    :swallow => css(".swallow")
+    :confide(id) => css(".topic", showing: capitalized(game.ledger.remarks[id].slight.words.matter))
+  }
+}
+
+// What a choice's button should say, found by making the move and seeing what happens.
+fn offer(game: Game, move: Move) -> Text {
+  next = after(game, move)
+  warning = if after(next, :carry_on).phase is :dismissed(_) { " You’ll be let go" } else { "" }
+  piped = next.ledger.total_filling() - game.ledger.total_filling()
+  match (move, next.phase) {
+    (_, :spoke(slight)) =>
+      "Say it {change(game, next, slight.culprit)} goodwill with {slight.culprit.label}{warning}"
+    (_, :swallowed(slight)) => {
+      subject = slight.gripe.subject
+      risk = if next.ledger.is_overfull(subject) { " It will be overfull" } else { "" }
+      "Swallow it {units(piped)} into {subject.label}{risk}"
+    }
+    (:confide(id), :brink(_, subject)) =>
+      "{capitalized(game.ledger.remarks[id].slight.words.matter)} {subject.label} will burst"
+    (_, :confided(slight, _)) => {
+      price = "{-piped} out of {slight.gripe.subject.label}, {change(game, next, slight.culprit)} ♥"
+      "{capitalized(slight.words.matter)} {price}{warning}"
+    }
+    else => panic("that move isn't a choice")
+  }
+}
+
+fn choices(game: Game) -> List<Move> {
+  match game.phase {
+    :choosing(_) => [:speak, :swallow]
+    :evening => game.ledger.remarks
+      .filter(remark => remark.fate == :held)
+      .map(remark => Move.confide(remark.id))
+    else => []
+  }
+}
+
+fn check_figures(tab: BrowserTab, game: Game) {
+  expect tab.texts(css(".goodwill")) == Person.all.map(person => "{max(game.goodwill(person), 0)}")
+  expect tab.texts(css(".amount"))
+    == Subject.all.map(subject => "{game.ledger.filling(subject)} of 8")
+  for subject in Subject.all {
+    expect tab.count(css(".counter .{subject.name} .dollop")) == game.ledger.filling(subject)
+  }
+
+  expect tab.count(css(".choice")) == choices(game).size
+  for move in choices(game) { expect tab.texts(button(game, move)) == [offer(game, move)] }
+}
+
+fn check_card(tab: BrowserTab, before: Game, game: Game) {
+  changed = Person.all.filter(person => game.goodwill(person) != before.goodwill(person))
+  expect tab.texts(css(".change")).filter(text => not text.starts_with("±0"))
+    == changed.map(person => "{change(before, game, person)} goodwill with {person.label}")
+
+  lines = tab.texts(css(".line:not(.own)"))
+  match game.phase {
+    :morning => expect tab.texts(css(".story h2")) == [game.day.label]
+    :choosing(slight) => expect lines == ["{slight.culprit.label} {slight.words.line}"]
+    :spoke(slight) => expect lines == ["{slight.culprit.label} {slight.words.comeback}"]
+    :swallowed(slight) => {
+      expect tab.has_text(
+        css(".story"),
+        "pipe {units(slight.units)} into the {slight.gripe.subject.label}",
+      )
+    }
+    :kindness(kindness) => expect lines == ["{kindness.friend.label} {kindness.line}"]
+    :brink(listener, subject) => {
+      expect lines[0].starts_with(listener.label)
+      expect tab.texts(css(".creak")) == ["The {subject.label} éclair creaks."]
+    }
+    :tirade(outburst) => {
+      expect tab.texts(css(".speech p")).join("\n") == compose(outburst).transcript()
+      expect tab.count(css(".splat")) == before.ledger.filling(outburst.subject)
+    }
+    :reckoning(outburst) => {
+      expect tab.texts(css(".point")) == points(outburst)
+        .map(point => "{point.finding.label} {signed(point.goodwill)} {point.text}")
+    }
+    :evening => expect tab.is_visible("Just go home")
+    :confided(slight, _) => {
+      expect lines == ["{slight.culprit.label} {slight.words.apology}"]
+      expect tab.has_text(css(".line.own"), slight.words.deed)
+      expect tab.has_text(
+        css(".story"),
+        "let {units(slight.units)} out of the {slight.gripe.subject.label}",
+      )
+    }
+    :dismissed(person) => {
+      expect tab.texts(css(".story h2")) == ["Let go on a {game.day.label}"]
+      expect tab.has_text(css(".story"), "{person.label} has no goodwill left.")
+    }
+    :survived => expect tab.texts(css(".story h2")) == [title(game.ledger.total_filling())]
+  }
+}
+
+table title(units_never_said: Int) -> Str {
+  ..13   => "Light as choux"
+  13..21 => "Holding together"
+  else   => "The perfect employee"
+}
+
+fn fate_in_words(game: Game, fate: Fate) -> Text {
+  match fate {
+    :spoken => "Said at once"
+    :held => "Still inside"
+    :confided => "Let out quietly"
+    :burst(number) => "Burst at {game.ledger.outbursts[number].listener.label}"
+  }
+}
+
+fn check_notebook(tab: BrowserTab, game: Game) {
+  tab.click("Notebook")
+  outbursts = game.ledger.outbursts
+  expect tab.texts(css(".transcript h3"))
+    == outbursts.map(outburst => "To {outburst.listener.label}, on {outburst.day.label}")
+  expect tab.texts(css(".transcript .speech p")).join("\n")
+    == outbursts.map(outburst => compose(outburst).transcript()).join("\n")
+
+  expect tab.texts(css("tbody td")) == game.ledger.remarks.flat_map(remark => {
+    slight = remark.slight
+    row: List<Text> = [
+      remark.day.label, slight.culprit.label, slight.words.retort, slight.gripe.subject.label,
+      "{slight.units}", fate_in_words(game, remark.fate),
+    ]
+    row
+  })
+}
+
+// Mostly swallows, and has a quiet word whenever it can. Returns the heading of the last card.
+fn play_week(week: Int) -> Text {
+  tab = open_save("\{\"week\":{week}}")
+  var game = Game(deal(week)), rng = random.new(week)
+  while not game.is_over() {
+    var move = rng.choice(choices(game)) else :carry_on
+    if move == :speak and rng.chance(0.7) { move = :swallow }
+    tab.click(button(game, move))
+    next = after(game, move)
+    check_figures(tab, next)
+    check_card(tab, game, next)
+    game = next
+  }
+
+  heading = tab.texts(css(".story h2"))[0]
+  check_notebook(tab, game)
+  heading
+}
+
+// Between them, these weeks reach every ending, and burst every éclair.
+const endings: List<(Int, Text)> = [
+  (4, "Light as choux"),
+  (2, "Holding together"),
+  (85, "The perfect employee"),
+  (3, "Let go on a Thursday"),
+]
+
+test "every screen of a week agrees with the game" with test_tabs {
+  set_time_limit(300s)
+  (week, heading) = endings[each(0..endings.size)]
+  expect play_week(week) == heading
+}
