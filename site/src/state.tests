@@ -1,5 +1,5 @@
 import test_tabs { css, open_tab }
-import ./playing { start, swallow }
+import ./playing { open_save, save_key, start, swallow }
 
 with test_tabs
 
@@ -23,9 +23,42 @@ test "two tabs play the same week" {
   expect second.texts(css(".amount")) == ["3 of 8", "0 of 8", "0 of 8", "2 of 8"]
 }
 
+test "when two tabs answer the same card at once, the later answer is dropped" {
+  tab = start()
+
+  // Another tab has swallowed Bastien's retort and gone on to Mimi's, and this one hasn't heard.
+  ahead = `{"week":1,"moves":["carry_on","swallow","carry_on"]}`
+  tab.store(:local, save_key, ahead, is_heard: false)
+  expect tab.texts(css(".say small")) == ["−2 goodwill with Bastien"]
+  tab.click(css(".say"))
+  expect tab.stored(:local, save_key) == ahead
+  expect tab.texts(css(".say small")) == ["−1 goodwill with Mimi"]
+  expect tab.texts(css(".goodwill")) == ["5", "5", "5", "5"]
+}
+
+test "moves in a save that the rules don't allow are ignored" {
+  tab = open_save(`{"week":1,"moves":["speak","carry_on","swallow","swallow",{"confide":0}]}`)
+  expect tab.texts(css(".amount")) == ["3 of 8", "0 of 8", "0 of 8", "0 of 8"]
+  expect tab.texts(css(".goodwill")) == ["5", "5", "5", "5"]
+  tab.click("Carry on")
+  expect tab.texts(css(".say small")) == ["−1 goodwill with Mimi"]
+}
+
+test "the week can be played when there's no room to save it" {
+  tab = start()
+  tab.set_storage_full(true)
+  swallow(tab, times: 3)
+  expect tab.texts(css(".amount")) == ["7 of 8", "0 of 8", "0 of 8", "2 of 8"]
+
+  tab.set_storage_full(false)
+  swallow(tab)
+  tab.reload()
+  expect tab.texts(css(".amount")) == ["9 of 8", "0 of 8", "0 of 8", "2 of 8"]
+}
+
 test "a save that can't be read gives a fresh week" {
   tab = start()
-  tab.store(:local, "everything-you-didnt-say", "custard")
+  tab.store(:local, save_key, "custard")
   tab.reload()
   tab.click("Tie your apron")
   expect tab.is_visible(css(".swallow"))
