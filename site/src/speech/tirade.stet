@@ -20,6 +20,14 @@ pub fn compose(outburst: Outburst) -> Tirade {
       and result.passages[at].evidence == evidence(lump, outburst.day).join(" ")
   }
 
+  // The retort that it quotes is that of its heaviest remark.
+  claim every at, lump in outburst.accusations {
+    any quoted in lump.remarks {
+      result.passages[at].retort == "{preamble(at)} “{quoted.slight.words.retort}”"
+        and every remark in lump.remarks { remark.slight.units <= quoted.slight.units }
+    }
+  }
+
   var passages = List<Passage>()
   for at, lump in outburst.accusations {
     heaviest = lump.remarks.max_by(remark => remark.slight.units) else panic("a lump is empty")

@@ -41,3 +41,22 @@ test "a particular complaint turns into a sweeping one" {
   expect charge(blame, :thursday) == "You keep handing me your mistakes."
   expect charge(blame, :saturday) == "You ALWAYS make it my fault!"
 }
+
+test "a hardened charge is still about what happened" {
+  for (gripe, habitual, sweeping) in [
+    (Gripe.stealing, "the credit", "steal"),
+    (Gripe.blaming, "your mistakes", "my fault"),
+    (Gripe.borrowing, "my things", "I own"),
+    (Gripe.dumping, "your mess", "a bin"),
+    (Gripe.overtime, "my time", "have a life"),
+    (Gripe.rushing, "your hurry", "want it yesterday"),
+    (Gripe.misnaming, "who I am", "who I am"),
+    (Gripe.patronizing, "talking down", "a child"),
+  ] {
+    var ledger = Ledger()
+    ledger.swallow(slight(:pim, gripe, 1), :monday)
+    lump = ledger.lumps(gripe.subject)[0]
+    expect charge(lump, :wednesday).contains(habitual)
+    expect charge(lump, :friday).contains(sweeping)
+  }
+}
