@@ -57,6 +57,15 @@ test "the keys make the moves, but only when they fit and no dialog is open" {
   expect tab.texts(css(".goodwill")) == ["5", "5", "4", "5"]
 }
 
+test "a key that's held down makes one move" {
+  tab = start()
+  swallow(tab, times: 4)
+  tab.key_down("right")
+  for _ in 0..3 { tab.key_repeat("right") }
+  tab.key_up("right")
+  expect tab.is_visible("Breathe")
+}
+
 test "a double click makes one move" {
   tab = start()
   tab.double_click(css(".swallow"))
