@@ -69,7 +69,12 @@ pub fn Game.new(week: Week) -> Game {
 pub fn Game.scenes(self) -> [Scene] { @week.scenes(@day) }
 
 // This is none in the evening.
-pub fn Game.scene(self) -> Scene? { @scenes().get(@position) }
+pub fn Game.scene(self) -> Scene? {
+  // The laws call this too, so it needs a claim of its own.
+  claim result == @week.days[Int(@day)].get(@position)
+
+  @scenes().get(@position)
+}
 
 // The outburst that's being delivered or answered now.
 pub fn Game.outburst(self) -> Outburst? {
