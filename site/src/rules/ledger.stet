@@ -91,7 +91,14 @@ proof fn gripe_is_in_one_eclair(remarks: [Remark], gripe: Gripe) {
   if not remarks.is_empty() { gripe_is_in_one_eclair(remarks[..remarks.size - 1], gripe) }
 }
 
-pub fn Ledger.all_lumps(self) -> List<Lump> { Subject.all.flat_map(subject => @lumps(subject)) }
+pub fn Ledger.all_lumps(self) -> List<Lump> {
+  claim every lump in result { lump.remarks == @held_about(lump.gripe) }
+  claim every remark in @held() {
+    any lump in result { lump.remarks.has(remark) }
+  }
+
+  Subject.all.flat_map(subject => @lumps(subject))
+}
 
 // The lump that a remark is in, or none if it isn't being held.
 pub fn Ledger.lump_with(self, id: Int) -> Lump? {
