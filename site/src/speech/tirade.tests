@@ -60,3 +60,17 @@ test "a hardened charge is still about what happened" {
     expect charge(lump, :friday).contains(sweeping)
   }
 }
+
+test "a complaint about Jo's name that's been aired doesn't come back in a speech" {
+  var ledger = Ledger()
+  ledger.swallow(slight(:mimi, :misnaming, 2, "badge"), :monday)
+  expect ledger.confide(0)
+  for _ in 0..3 {
+    ledger.swallow(slight(:bastien, :patronizing, 3, "lecture"), :tuesday)
+  }
+
+  if not ledger.is_overfull(:respect) { panic("nine units should be too many") }
+
+  speech = compose(ledger.burst(:respect, :bastien, :tuesday)).transcript()
+  expect not speech.contains("My name is JO")
+}
