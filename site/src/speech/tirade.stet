@@ -39,7 +39,8 @@ pub fn compose(outburst: Outburst) -> Tirade {
     })
   }
 
-  Tirade { opening: opening(outburst.subject), passages, closing: closing(outburst.subject) }
+  last = outburst.accusations.last() else panic("an outburst has no accusation")
+  Tirade { opening: opening(outburst.subject), passages, closing: closing(last.gripe) }
 }
 
 pub fn Tirade.transcript(self) -> Text {
@@ -146,9 +147,14 @@ table opening(subject: Subject) -> Str {
   :respect => "Look at me. No, at me. The one inside the apron."
 }
 
-table closing(subject: Subject) -> Str {
-  :credit  => "And this speech is MINE, in case you were thinking of using it."
-  :bench   => "It is HALF A METER of MARBLE, and it is ALL I HAVE."
-  :hours   => "And NO, this does NOT count as my break."
-  :respect => "My name is JO. There will be a TEST."
+// The last line rubs in the last accusation, so that it doesn't make one of its own.
+table closing(gripe: Gripe) -> Str {
+  :stealing    => "And this speech is MINE, in case you were thinking of using it."
+  :blaming     => "And before you ask, THIS is not my fault EITHER."
+  :borrowing   => "And NO, you may NOT borrow a cloth for that."
+  :dumping     => "It is HALF A METER of MARBLE, and it is ALL I HAVE."
+  :overtime    => "And NO, I will NOT be staying late to make this up."
+  :rushing     => "And I will finish this sentence WHEN IT IS READY."
+  :misnaming   => "My name is JO. There will be a TEST."
+  :patronizing => "Do say if any of those words were TOO LONG for you."
 }
