@@ -1,5 +1,5 @@
 import test_tabs { css, open_tab }
-import ./playing { open_save, save_key, start, swallow }
+import ./playing { open_save, save_key, start, survive_week, swallow }
 
 with test_tabs
 
@@ -73,4 +73,13 @@ test "starting over asks first" {
   tab.click("Start over")
   tab.click("Back to Monday")
   expect tab.count(css(".counter .dollop")) == 0 and tab.is_visible("Tie your apron")
+}
+
+test "a tab that's still showing last week's ending can't wipe out this week" {
+  tab = survive_week()
+  this_week = `{"week":7,"moves":["carry_on","swallow","carry_on"]}`
+  tab.store(:local, save_key, this_week, is_heard: false)
+  tab.click("Work a different week")
+  expect tab.stored(:local, save_key) == this_week
+  expect tab.count(css(".ticket.done")) == 1
 }
