@@ -1,5 +1,6 @@
-import test_tabs { css, open_tab }
+import test_tabs { BrowserTab, css, open_tab }
 import ./playing { open_save, save_key, start, survive_week, swallow }
+import ./saves { save_at_each_card }
 
 with test_tabs
 
@@ -82,4 +83,39 @@ test "a tab that's still showing last week's ending can't wipe out this week" {
   tab.click("Work a different week")
   expect tab.stored(:local, save_key) == this_week
   expect tab.count(css(".ticket.done")) == 1
+}
+
+// Opens a save, and then has another tab save a different week without this one hearing of it.
+fn check_keeps_unseen_week(tab: BrowserTab, shown: Str, steps: fn()) {
+  unseen = `{"week":99,"moves":["carry_on","swallow"]}`
+  tab.store(:local, save_key, shown)
+  tab.store(:local, save_key, unseen, is_heard: false)
+  steps()
+  expect tab.stored(:local, save_key) == unseen
+  expect tab.is_visible("Of course.") and tab.texts(css("[aria-current=date]")) == ["Mon"]
+}
+
+test "no button on any card overwrites a week that its tab hasn't shown, and each catches up" {
+  set_time_limit(120s)
+  tab = open_tab("/")
+  for shown in save_at_each_card() {
+    tab.store(:local, save_key, shown)
+    for label in tab.texts(css(".story button")) {
+      check_keeps_unseen_week(tab, shown, () => tab.click(css(".story button", text: label)))
+    }
+
+    check_keeps_unseen_week(tab, shown, () => {
+      tab.click("Start over")
+      tab.click("Back to Monday")
+    })
+  }
+}
+
+test "a week can be started over when there's no room to save it" {
+  tab = start()
+  tab.set_storage_full(true)
+  swallow(tab)
+  tab.click("Start over")
+  tab.click("Back to Monday")
+  expect tab.is_visible("Tie your apron")
 }

@@ -1,0 +1,45 @@
+// Saved weeks for the page tests that have to try every kind of card.
+import json
+import random
+import ./rules/game { Game, Move, Phase }
+import ./script/deal { deal }
+
+table card(phase: Phase) -> Str {
+  :morning      => "morning"
+  :choosing(_)  => "choosing"
+  :spoke(_)     => "spoke"
+  :swallowed(_) => "swallowed"
+  :kindness(_)  => "kindness"
+  :brink(..)    => "brink"
+  :tirade(_)    => "tirade"
+  :reckoning(_) => "reckoning"
+  :evening      => "evening"
+  :confided(..) => "confided"
+  :dismissed(_) => "dismissed"
+  :survived     => "survived"
+}
+
+// For each kind of card, the save from 30 weeks of random play in which the éclairs were fullest.
+pub fn save_at_each_card() -> List<Text> {
+  var fullest = Map<Text, (Int, Text)>(), rng = random.new(1)
+  for week in 1..=30 {
+    var game = Game(deal(week)), moves = List<Move>()
+    while not game.is_over() {
+      var move = Move.carry_on
+      if game.phase is :choosing(_) {
+        move = if rng.chance(0.9) { :swallow } else { :speak }
+      } else if game.phase == :evening and rng.choice(game.ledger.held()) is some(remark) {
+        if rng.chance(0.5) { move = :confide(remark.id) }
+      }
+
+      expect game.play(move)
+      moves.push(move)
+      found = (game.ledger.total_filling(), "\{\"week\":{week},\"moves\":{json.encode(moves)}}")
+      edit best = fullest.get_or_insert(card(game.phase), found)
+      if found.0 > best.0 { best = found }
+    }
+  }
+
+  expect fullest.size == 12
+  fullest.values().map(best => best.1)
+}
