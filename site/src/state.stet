@@ -20,15 +20,20 @@ fn replay(saved: Save) -> Game {
   game
 }
 
-pub fn play(move: Move) {
-  var trial = copy @current
-  if not trial.play(move) { return }
-
-  // If another tab has moved on meanwhile, this move answers a card that has gone.
-  seen = copy @save.value
-  @save.change(it => if it == seen { it.moves.push(move) })
+// If another tab has moved on meanwhile, the player was answering a card that has gone. Then
+// nothing is saved, and this tab catches up.
+fn replace_shown(next: Save) {
+  shown = copy @save.value
+  @save.change(it => if it == shown { it = next })
 }
 
-pub fn start_week(number: Int) { @save.set(Save { week: number }) }
+pub fn play(move: Move) {
+  var trial = copy @current
+  if trial.play(move) {
+    replace_shown(Save { week: @week, moves: @save.value.moves + [move] })
+  }
+}
+
+pub fn start_week(number: Int) { replace_shown(Save { week: number }) }
 
 pub fn start_shuffled_week() { start_week(2 + Random.below(1_000_000)) }
