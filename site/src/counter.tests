@@ -29,3 +29,11 @@ test "a lump is drawn harder once it has set" {
   expect tab.texts(css(".complaint q"))
     == ["You keep taking the credit for my work.", "I mind about the name badge."]
 }
+
+test "an overfull éclair's label fits under it on a phone" {
+  tab = start()
+  tab.resize(320, 568)
+  swallow(tab, times: 4)
+  expect tab.texts(css(".credit .amount")) == ["9 of 8"]
+  expect not tab.overflows_horizontally(css(".place header"))
+}
