@@ -3,7 +3,7 @@
   display: grid;
   grid-template-columns: repeat(4, minmax(0, 18rem));
   justify-content: center;
-  gap: 0.75rem 2rem;
+  gap: 0.75rem clamp(0.5rem, 7.5vw - 2.5rem, 2rem);
   min-height: 14.5rem;
   padding: 0.75rem 1.5rem 1rem;
   background:
@@ -13,7 +13,15 @@
   border-top: 3px solid var(--ink);
 }
 
-header { display: flex; align-items: baseline; gap: 0.4rem; margin: 0.15rem 0.5rem; border-bottom: 1px solid #3a221840 }
+header {
+  display: flex;
+  flex-wrap: wrap;
+  align-items: baseline;
+  gap: 0 0.4rem;
+  margin: 0.15rem 0.5rem;
+  border-bottom: 1px solid #3a221840;
+}
+
 h2 { margin: 0; font-size: 1.2rem; font-style: italic }
 .amount, .weight { margin-left: auto; font: 700 0.8125rem var(--font-label); white-space: nowrap }
 .overfull { font: 700 0.6875rem var(--font-label); text-transform: uppercase; color: var(--raspberry) }

@@ -57,7 +57,7 @@ i { font-style: normal; color: var(--raspberry) }
   .rail { padding-inline: 0.5rem; font-size: 0.72rem }
   ol { padding-inline: 0 }
   ol::before { padding: 0; font-size: 0.65rem; writing-mode: vertical-rl }
-  .standing { gap: 0.25rem; padding-right: 0 }
+  .standing { flex: auto; gap: 0.25rem; padding-right: 0 }
   .standing b { font-size: 0.875rem }
-  .standing :global(.portrait) { width: 2rem }
+  .standing :global(.portrait) { width: min(2rem, 8vw) }
 }

@@ -34,6 +34,11 @@
 @keyframes gulp { 40% { scale: 1.06 0.93 } 70% { scale: 0.98 1.03 } }
 @keyframes rant { 50% { rotate: 2deg; scale: 1.04 } }
 
+/* Here a nameplate can be wider than its wing, so it has to grow away from the screen's edge. */
+@media (max-width: 60rem) {
+  .nameplate { right: 0 }
+}
+
 @media (max-width: 52rem) {
   .stage {
     grid-template-columns: minmax(0, 1fr) minmax(0, 2fr) minmax(0, 1fr);
@@ -49,5 +54,5 @@
   .wing:last-child { grid-area: 1 / 3 }
   .wing :global(.figure) { width: 100% }
   .wing :global(.fixture) { display: none }
-  .nameplate { right: 0; z-index: 2; font-size: 0.6875rem }
+  .nameplate { z-index: 2; font-size: 0.6875rem }
 }
