@@ -1,6 +1,11 @@
 // Small pieces of English.
 
 pub fn capitalized(text: Str) -> Text {
+  // The claim about a deed's day calls this too, so it mustn't be free to change the words.
+  claim result.size == text.size
+  claim every at in 1..text.size { result[at] == text[at] }
+  claim text.is_empty() or result[0] == text[0] or result[0] + ('a' - 'A') == text[0]
+
   first = text.first_bytes(1)
   "{first.upper_ascii()}{text[first.size..]}"
 }
