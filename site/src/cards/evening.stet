@@ -34,7 +34,7 @@ pub view Evening(game: Game) {
 view Topic(game: Game, remark: Remark) {
   slight = remark.slight
   subject = slight.gripe.subject
-  lump = game.ledger.lump_with(remark.id) else return
+  lump = game.ledger.lump_with(remark.id) else panic("a topic for a quiet word isn't held")
   goodwill = quiet_word_goodwill(lump.hardness(game.day))
 
   <MoveButton move={:confide(remark.id)} class="choice topic">
