@@ -86,3 +86,23 @@ test "each style survives as many weeks as README.md says" {
   set_time_limit(120s)
   expect Style.all.map(style => weeks_survived(style, out_of: 500)) == [0, 96, 425, 340]
 }
+
+// Searches for any way through to the contract.
+fn can_survive(game: Game) -> Bool {
+  if game.is_over() { return game.phase == :survived }
+
+  var moves: List<Move> = [:swallow, :speak, :carry_on]
+  if game.phase == :evening {
+    moves = game.ledger.held().reversed().map(remark => Move.confide(remark.id)) + moves
+  }
+
+  moves.any(move => {
+    var next = copy game
+    next.play(move) and can_survive(next)
+  })
+}
+
+test "each of those weeks can be won" {
+  set_time_limit(120s)
+  for week in 1..=500 { expect can_survive(Game(deal(week))) }
+}
