@@ -15,6 +15,8 @@ type Style =
   | tactful
   // Swallows what fits, and has a quiet word each evening.
   | thoughtful
+  // Swallows what fits, and picks each evening's word with care.
+  | candid
 
 fn worth(game: Game, remark: Remark) -> Int {
   lump = game.ledger.lump_with(remark.id) else return -9
@@ -46,11 +48,11 @@ fn choose(game: Game, style: Style) -> Move {
   match (game.phase, style) {
     (:choosing(_), :blunt) => :speak
     (:choosing(_), :silent | :tactful) => :swallow
-    (:choosing(slight), :thoughtful) => {
+    (:choosing(slight), :thoughtful | :candid) => {
       fits = game.ledger.filling(slight.gripe.subject) + slight.units <= capacity
       if fits or game.goodwill(slight.culprit) <= slight.barb { :swallow } else { :speak }
     }
-    (:evening, :tactful) => {
+    (:evening, :tactful | :candid) => {
       best = game.ledger.held().max_by(remark => outlook(game, remark)) else return :carry_on
       :confide(best.id)
     }
@@ -73,7 +75,7 @@ fn weeks_survived(style: Style, out_of: Size = 50) -> Int {
 }
 
 test "the first week can be survived, but not by saying everything or saying nothing" {
-  expect Style.all.filter(style => survives(1, style)) == [:tactful, :thoughtful]
+  expect Style.all.filter(style => survives(1, style)) == [:tactful, :thoughtful, :candid]
 }
 
 test "so can most shuffled weeks" {
@@ -84,7 +86,7 @@ test "so can most shuffled weeks" {
 
 test "each style survives as many weeks as README.md says" {
   set_time_limit(120s)
-  expect Style.all.map(style => weeks_survived(style, out_of: 500)) == [0, 96, 425, 340]
+  expect Style.all.map(style => weeks_survived(style, out_of: 500)) == [0, 96, 425, 340, 416]
 }
 
 // Searches for any way through to the contract.
