@@ -1,8 +1,29 @@
-// Saved weeks for the page tests that have to try every kind of card.
+// Saved weeks for the page tests that start far into one, or have to try every kind of card.
 import json
 import random
 import ./rules/game { Game, Move, Phase }
+import ./rules/kitchen { Day }
 import ./script/deal { deal }
+
+fn save_text(week: Int, moves: List<Move>) -> Text {
+  "\{\"week\":{week},\"moves\":{json.encode(moves)}}"
+}
+
+// The save on one evening, after always going home, and swallowing each retort that isn't in `said`.
+pub fn save_on_evening(week: Int, day: Day, said: [Str]) -> Text {
+  var game = Game(deal(week)), moves = List<Move>()
+  while game.day != day or game.phase != :evening {
+    move: Move = match game.phase {
+      :choosing(slight) => if said.has(slight.words.matter) { :speak } else { :swallow }
+      else => :carry_on
+    }
+
+    expect game.play(move)
+    moves.push(move)
+  }
+
+  save_text(week, moves)
+}
 
 table card(phase: Phase) -> Str {
   :morning      => "morning"
@@ -34,7 +55,7 @@ pub fn save_at_each_card() -> List<Text> {
 
       expect game.play(move)
       moves.push(move)
-      found = (game.ledger.total_filling(), "\{\"week\":{week},\"moves\":{json.encode(moves)}}")
+      found = (game.ledger.total_filling(), save_text(week, moves))
       edit best = fullest.get_or_insert(card(game.phase), found)
       if found.0 > best.0 { best = found }
     }

@@ -32,7 +32,8 @@ fn button(game: Game, move: Move) -> Text {
 
 // What a choice's button should say, found by making the move and seeing what happens.
 fn offer(game: Game, move: Move) -> Text {
-  next = after(game, move)
+  var next = after(game, move)
+  while next.phase is :brink(..) | :tirade(_) { next = after(next, :carry_on) }
   warning = if after(next, :carry_on).phase is :dismissed(_) { " You’ll be let go" } else { "" }
   piped = next.ledger.total_filling() - game.ledger.total_filling()
   match (move, next.phase) {
@@ -43,8 +44,10 @@ fn offer(game: Game, move: Move) -> Text {
       risk = if next.ledger.is_overfull(subject) { " It will be overfull" } else { "" }
       "Swallow it {units(piped)} into {subject.label}{risk}"
     }
-    (:confide(id), :brink(_, subject)) =>
-      "{capitalized(game.ledger.remarks[id].slight.words.matter)} {subject.label} will burst"
+    (:confide(id), :reckoning(outburst)) => {
+      price = "{outburst.subject.label} will burst, {change(game, next, outburst.listener)} ♥"
+      "{capitalized(game.ledger.remarks[id].slight.words.matter)} {price}{warning}"
+    }
     (_, :confided(slight, _)) => {
       price = "{-piped} out of {slight.gripe.subject.label}, {change(game, next, slight.culprit)} ♥"
       "{capitalized(slight.words.matter)} {price}{warning}"

@@ -3,6 +3,7 @@ import ../drawing/people { Portrait }
 import ../rules/game { Game, quiet_word_goodwill }
 import ../rules/kitchen { Person, Slight }
 import ../rules/lump { Hardness, Remark }
+import ../rules/price { quiet_word_price }
 import ../speech/prose { capitalized, signed, units }
 import ./parts { CarryOn, Change, Line, MoveButton, OwnLine }
 
@@ -34,19 +35,16 @@ pub view Evening(game: Game) {
 view Topic(game: Game, remark: Remark) {
   slight = remark.slight
   subject = slight.gripe.subject
-  lump = game.ledger.lump_with(remark.id) else panic("a topic for a quiet word isn't held")
-  goodwill = quiet_word_goodwill(lump.hardness(game.day))
+  price = quiet_word_price(game, remark.id)
 
   <MoveButton move={:confide(remark.id)} class="choice topic">
     <b>{capitalized(slight.words.matter)}</b>
     if game.ledger.is_overfull(subject) {
-      <small class="risk">"{subject.label} will burst"</small>
+      <small class="risk">"{subject.label} will burst, {signed(price.goodwill)} ♥"</small>
     } else {
-      <small>"{slight.units} out of {subject.label}, {signed(goodwill)} ♥"</small>
-      if game.goodwill(slight.culprit) + goodwill <= 0 {
-        <small class="risk">"You’ll be let go"</small>
-      }
+      <small>"{slight.units} out of {subject.label}, {signed(price.goodwill)} ♥"</small>
     }
+    if price.ends_job { <small class="risk">"You’ll be let go"</small> }
   </MoveButton>
 }
 

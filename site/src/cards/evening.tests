@@ -1,5 +1,6 @@
 import test_tabs { css }
-import ../playing { answer, carry_on, speak, start, swallow, work_day }
+import ../playing { answer, carry_on, open_save, speak, start, swallow, work_day }
+import ../saves { save_on_evening }
 
 with test_tabs
 
@@ -50,7 +51,7 @@ test "a topic in an overfull éclair says that it will burst, and does" {
   }
 
   expect tab.texts(css(".topic", showing: "The butter order"))
-    == ["The butter order Credit will burst"]
+    == ["The butter order Credit will burst, −1 ♥"]
   tab.click(css(".topic", showing: "The butter order"))
   carry_on(tab, times: 2)
   expect tab.texts(css(".point b")) == ["Fair +1", "Wrong person −2"]
@@ -75,4 +76,28 @@ test "a complaint that has gone hard looks it, costs goodwill, and can cost the 
   expect tab.texts(css(".change")) == ["−1 goodwill with Bastien"]
   carry_on(tab)
   expect tab.is_visible("Let go on a Thursday")
+}
+
+test "a word that bursts an éclair shows its listener's verdict, and warns if that ends the job" {
+  tab = open_save(save_on_evening(1, :thursday, ["the lemon tart", "the egg lecture"]))
+  expect tab.texts(css(".hours .amount")) == ["11 of 8"] and tab.texts(css(".goodwill"))[1] == "2"
+  dentist = css(".topic", showing: "The dentist")
+  expect tab.texts(dentist) == ["The dentist Hours will burst, −2 ♥ You’ll be let go"]
+  odiles = tab.texts(css("[aria-label='A word with Odile'] .topic", showing: "Hours"))
+  expect odiles.size == 3 and odiles.all(topic => topic.ends_with("Hours will burst, +2 ♥"))
+
+  tab.click(dentist)
+  carry_on(tab, times: 3)
+  expect tab.is_visible("Let go on a Thursday")
+}
+
+test "there's no warning about a verdict that leaves some goodwill" {
+  tab = open_save(save_on_evening(1, :thursday, ["the lemon tart"]))
+  expect tab.texts(css(".goodwill"))[1] == "3"
+  dentist = css(".topic", showing: "The dentist")
+  expect tab.texts(dentist) == ["The dentist Hours will burst, −2 ♥"]
+
+  tab.click(dentist)
+  carry_on(tab, times: 3)
+  expect tab.texts(css(".goodwill"))[1] == "1" and tab.texts(css(".story h2")) == ["Friday"]
 }
