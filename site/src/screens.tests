@@ -49,7 +49,7 @@ fn offer(game: Game, move: Move) -> Text {
       "{capitalized(game.ledger.remarks[id].slight.words.matter)} {price}{warning}"
     }
     (_, :confided(slight, _)) => {
-      price = "{-piped} out of {slight.gripe.subject.label}, {change(game, next, slight.culprit)} ♥"
+      price = "Lets {units(-piped)} out of {slight.gripe.subject.label}, {change(game, next, slight.culprit)} ♥"
       "{capitalized(slight.words.matter)} {price}{warning}"
     }
     else => panic("that move isn't a choice")

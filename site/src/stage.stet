@@ -7,10 +7,14 @@ import ./drawing/splatter { Splatter }
 import ./rules/game { Game, Phase }
 import ./rules/kitchen { Person, Subject }
 
+// An evening with more topics than this needs a wider card.
+const most_topics_in_narrow_card = 6
+
 pub view Stage(game: Game, children: view()) {
   own = own_mood(game.phase)
+  topics = if game.phase == :evening { game.ledger.held().size } else { 0 }
 
-  <div class="stage">
+  <div class="stage" class.evening={topics > 0} class.busy={topics > most_topics_in_narrow_card}>
     <div class="wing">
       <Skylight hour={game.position}/>
       <Figure label="You, looking {own.name}" class="you {own.name}">

@@ -10,41 +10,53 @@ import ./parts { CarryOn, Change, Line, MoveButton, OwnLine }
 pub view Evening(game: Game) {
   held = game.ledger.held()
 
-  <h2>"Closing time"</h2>
-  <p class="setting">
-    if held.is_empty() {
-      "There’s nothing on your chest but flour."
-    } else {
-      "There’s time for one quiet word, with one person, about one thing."
-    }
-  </p>
-  for person in Person.all if held.any(remark => remark.slight.culprit == person) {
-    <div class="confidant" role="group" aria-label="A word with {person.label}">
-      <Portrait person={person} mood={:calm}/>
-      <span class="caption {person.name}">{person.label}</span>
-      <div>
-        for remark in held if remark.slight.culprit == person {
-          <Topic game={game} remark={remark}/>
-        }
+  <header>
+    <h2>"Closing time"</h2>
+    <p class="setting">
+      if held.is_empty() {
+        "There’s nothing on your chest but flour."
+      } else {
+        "There’s time for one quiet word, with one person, about one thing."
+      }
+    </p>
+  </header>
+  <div class="topics">
+    for person in Person.all if held.any(remark => remark.slight.culprit == person) {
+      <div class="confidant" role="group" aria-label="A word with {person.label}">
+        <Portrait person={person} mood={:calm}/>
+        <span class="caption {person.name}">{person.label}</span>
+        <div>
+          for remark in held if remark.slight.culprit == person {
+            <Topic game={game} remark={remark}/>
+          }
+        </div>
       </div>
-    </div>
-  }
+    }
+  </div>
   <footer><MoveButton move={:carry_on} class="carry-on">"Just go home"</MoveButton></footer>
 }
 
 view Topic(game: Game, remark: Remark) {
   slight = remark.slight
   subject = slight.gripe.subject
+  bursts = game.ledger.is_overfull(subject)
   price = quiet_word_price(game, remark.id)
 
-  <MoveButton move={:confide(remark.id)} class="choice topic">
+  <MoveButton
+    move={:confide(remark.id)}
+    class="choice topic {subject.name}"
+    class.fatal={price.ends_job}
+  >
     <b>{capitalized(slight.words.matter)}</b>
-    if game.ledger.is_overfull(subject) {
-      <small class="risk">"{subject.label} will burst, {signed(price.goodwill)} ♥"</small>
-    } else {
-      <small>"{slight.units} out of {subject.label}, {signed(price.goodwill)} ♥"</small>
-    }
-    if price.ends_job { <small class="risk">"You’ll be let go"</small> }
+    <small class.risk={bursts}>
+      if bursts {
+        "{subject.label} will burst, "
+      } else {
+        "Lets {units(slight.units)} out of {subject.label}, "
+      }
+      <span class="price">"{signed(price.goodwill)} ♥"</span>
+    </small>
+    if price.ends_job { <small class="risk last-straw">"You’ll be let go"</small> }
   </MoveButton>
 }
 

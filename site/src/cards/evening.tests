@@ -1,5 +1,6 @@
 import test_tabs { css }
 import ../playing { answer, carry_on, open_save, speak, start, swallow, work_day }
+import ../rules/kitchen { Subject }
 import ../saves { save_on_evening }
 
 with test_tabs
@@ -10,8 +11,11 @@ test "a quiet word does what its button says, and isn't offered again" {
   speak(tab)
   carry_on(tab)
   expect tab.texts(css(".topic b")) == ["The butter order", "The lemon tart", "The name badge"]
-  expect tab.texts(css(".topic small"))
-    == ["4 out of Credit, +1 ♥", "3 out of Credit, +1 ♥", "2 out of Respect, +1 ♥"]
+  expect tab.texts(css(".topic small")) == [
+    "Lets 4 units out of Credit, +1 ♥",
+    "Lets 3 units out of Credit, +1 ♥",
+    "Lets 2 units out of Respect, +1 ♥",
+  ]
 
   tab.click(css(".topic", showing: "The butter order"))
   expect tab.texts(css(".amount")) == ["3 of 8", "0 of 8", "0 of 8", "2 of 8"]
@@ -69,8 +73,9 @@ test "a complaint that has gone hard looks it, costs goodwill, and can cost the 
   // Monday's tart and Monday's badge have each had three nights, and been joined by another remark.
   expect tab.count(css(".counter polygon")) == 2 and tab.count(css(".credit polygon")) == 1
   expect tab.texts(css(".topic", showing: "The lemon tart"))
-    == ["The lemon tart 3 out of Credit, −1 ♥ You’ll be let go"]
-  expect tab.texts(css(".topic", showing: "The dentist")) == ["The dentist 3 out of Hours, ±0 ♥"]
+    == ["The lemon tart Lets 3 units out of Credit, −1 ♥ You’ll be let go"]
+  expect tab.texts(css(".topic", showing: "The dentist"))
+    == ["The dentist Lets 3 units out of Hours, ±0 ♥"]
 
   tab.click(css(".topic", showing: "The lemon tart"))
   expect tab.texts(css(".change")) == ["−1 goodwill with Bastien"]
@@ -100,4 +105,49 @@ test "there's no warning about a verdict that leaves some goodwill" {
   tab.click(dentist)
   carry_on(tab, times: 3)
   expect tab.texts(css(".goodwill"))[1] == "1" and tab.texts(css(".story h2")) == ["Friday"]
+}
+
+test "each topic has the class that gives it its subject's color" {
+  tab = open_save(save_on_evening(74, :thursday, []))
+  for subject in Subject.all {
+    topics = tab.texts(css(".topic.{subject.name}"))
+    expect not topics.is_empty() and topics == tab.texts(css(".topic", showing: subject.label))
+  }
+}
+
+fn check_busy_evening(save: Str, topics: Int) {
+  tab = open_save(save)
+  tab.set_reduced_motion(true)
+  tab.resize(1280, 800)
+  labels = tab.bounding_boxes(css(".place h2, .amount"))
+  expect labels.size == 8 and labels.all(box => box.y >= 0.0 and box.y + box.height <= 800.0)
+
+  buttons = tab.texts(css(".topic")).map(text => css(".topic", text: text))
+  expect buttons.size == topics
+  for button in buttons {
+    tab.press("tab")
+    expect tab.is_focused(button)
+    expect tab.bounding_box(button).overlaps(tab.bounding_box(css(".topics")))
+  }
+
+  // The pointer can't hover over a button that's covered or cut off.
+  for button in buttons { tab.hover(button) }
+  expect tab.bounding_boxes(css(".place h2, .amount")) == labels
+  tab.click(buttons[topics - 1])
+  expect tab.count(css(".topic")) == 0
+}
+
+test "a busy evening leaves the éclairs' labels in sight, and every topic in reach" {
+  set_time_limit(120s)
+  check_busy_evening(save_on_evening(74, :thursday, []), 16)
+}
+
+// This was the busiest in a search of 200,000 weeks, and 18 of its topics have a warning.
+test "so does the busiest evening that's known" {
+  set_time_limit(120s)
+  said = [
+    "the wet pans", "the chocolate", "the wedding tower", "the four o’clock start", "the magazine",
+    "the birthday dinner", "the work experience", "the good whisk",
+  ]
+  check_busy_evening(save_on_evening(151_393, :sunday, said), 20)
 }
