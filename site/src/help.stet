@@ -1,5 +1,6 @@
 // The rules in full, and the keys.
 import widgets/shortcuts
+import ./rules/ending { Ending, heavy_limit, light_limit }
 import ./rules/game { Move, starting_goodwill }
 import ./rules/ledger { capacity }
 
@@ -36,6 +37,12 @@ pub view Help() {
     <strong>"People know what they did. "</strong>
     "An outburst earns 1 goodwill for each remark that was the listener’s own fault, and costs 1 for "
     "each that wasn’t. A sweeping accusation costs 1 more, unless two of its remarks were theirs."
+  </p>
+  <p>
+    <strong>"What you never said decides the ending. "</strong>
+    "Survive with up to {light_limit} units left in all, and you’re “{Ending.light.title}”. With up "
+    "to {heavy_limit}, you’re “{Ending.heavy.title}”. With more, or with any one éclair over "
+    "{capacity} units, you’re “{Ending.leaden.title}”."
   </p>
   <shortcuts.Sheet commands={commands}/>
 }

@@ -7,3 +7,11 @@ test "the rules sheet gives the numbers that the game is proved to use" with tes
   expect tab.has_text(css("dialog"), "Each coworker starts with 5 goodwill")
   expect tab.has_text(css("dialog"), "An éclair with more than 8 units bursts")
 }
+
+test "it says what decides the ending" with test_tabs {
+  tab = start()
+  tab.click("How to play")
+  expect tab.has_text(css("dialog"), "up to 12 units left in all, and you’re “Light as choux”")
+  expect tab.has_text(css("dialog"), "With up to 20, you’re “Holding together”")
+  expect tab.has_text(css("dialog"), "any one éclair over 8 units, you’re “The perfect employee”")
+}

@@ -120,14 +120,17 @@ fn check_card(tab: BrowserTab, before: Game, game: Game) {
       expect tab.texts(css(".story h2")) == ["Let go on a {game.day.label}"]
       expect tab.has_text(css(".story"), "{person.label} has no goodwill left.")
     }
-    :survived => expect tab.texts(css(".story h2")) == [title(game.ledger.total_filling())]
+    :survived => {
+      fullest = Subject.all.map(subject => game.ledger.filling(subject)).sorted()[3]
+      expect tab.texts(css(".story h2")) == [title(fullest, game.ledger.total_filling())]
+    }
   }
 }
 
-table title(units_never_said: Int) -> Str {
-  ..13   => "Light as choux"
-  13..21 => "Holding together"
-  else   => "The perfect employee"
+table title(fullest_eclair: Int, units_never_said: Int) -> Str {
+  ..9 | ..13   => "Light as choux"
+  ..9 | 13..21 => "Holding together"
+  _   | _      => "The perfect employee"
 }
 
 fn fate_in_words(game: Game, fate: Fate) -> Text {
@@ -179,7 +182,8 @@ fn play_week(week: Int) -> Text {
 // Between them, these weeks reach every ending, and burst every éclair.
 const endings: List<(Int, Text)> = [
   (4, "Light as choux"),
-  (2, "Holding together"),
+  (16, "Holding together"),
+  (2, "The perfect employee"),
   (85, "The perfect employee"),
   (3, "Let go on a Thursday"),
 ]

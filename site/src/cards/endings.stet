@@ -1,4 +1,5 @@
 // The last card of a week, however it ends.
+import ../rules/ending { ending_for }
 import ../rules/kitchen { Day, Person }
 import ../rules/ledger { Ledger }
 import ../rules/tally { Tally }
@@ -6,20 +7,8 @@ import ../speech/prose { units }
 import ../state
 import ./parts { Line }
 
-table Ending | title: Str             | epilogue: Str {
-  light      | "Light as choux"       | "They know what you think, and they’re keeping you anyway."
-  heavy      | "Holding together"     | "You have the job, and a few things to go over in the shower."
-  leaden     | "The perfect employee" | "You carry the box home in both arms. It’s ticking."
-}
-
-table ending_for(units_held: Int) -> Ending {
-  ..=12   => :light
-  13..=20 => :heavy
-  else    => :leaden
-}
-
 pub view Survived(ledger: Ledger) {
-  ending = ending_for(ledger.total_filling())
+  ending = ending_for(ledger)
 
   <h2>{ending.title}</h2>
   <Line speaker={:odile} text="You have survived. Sign here, Jo, beside the jam."/>

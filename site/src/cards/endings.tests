@@ -1,5 +1,6 @@
 import test_tabs { css }
-import ../playing { carry_on, speak, start, survive_week, swallow }
+import ../playing { carry_on, open_save, speak, start, survive_week, swallow }
+import ../saves { save_on_evening }
 
 with test_tabs
 
@@ -36,4 +37,17 @@ test "the retort that ends the job comes with a warning" {
   expect tab.texts(css(".ticket b")) == ["Credit", "Respect", "Credit", "Credit", "Credit"]
 }
 
-expect [12, 13, 20, 21].map(ending_for) == [:light, :heavy, :heavy, :leaden]
+test "an overfull éclair spoils the ending, and its units count as never said" {
+  tab = open_save(save_on_evening(155, :sunday, ["the butter order", "the sandwich"]))
+  carry_on(tab)
+  expect tab.texts(css(".amount")) == ["9 of 8", "2 of 8", "0 of 8", "1 of 8"]
+  expect tab.texts(css(".story h2")) == ["The perfect employee"]
+  expect tab.texts(css(".tally li"))[2] == "12 never said"
+}
+
+test "one that's exactly full doesn't" {
+  tab = open_save(save_on_evening(160, :sunday, ["the magazine"]))
+  carry_on(tab)
+  expect tab.texts(css(".amount")) == ["0 of 8", "8 of 8", "4 of 8", "0 of 8"]
+  expect tab.texts(css(".story h2")) == ["Light as choux"]
+}
