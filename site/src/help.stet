@@ -25,7 +25,8 @@ pub view Help() {
   <p>
     <strong>"Have a quiet word. "</strong>
     "Each evening you can let out one remark. That earns 1 goodwill while its lump is soft, nothing "
-    "once it says “you keep”, and costs 1 once it’s sweeping."
+    "once it says “you keep”, and costs 1 once it’s sweeping. A hardened complaint can still soften "
+    "when a remark is let out of its lump."
   </p>
   <p>
     <strong>"Watch the tickets. "</strong>

@@ -15,3 +15,9 @@ test "it says what decides the ending" with test_tabs {
   expect tab.has_text(css("dialog"), "With up to 20, you’re “Holding together”")
   expect tab.has_text(css("dialog"), "any one éclair over 8 units, you’re “The perfect employee”")
 }
+
+test "it says that a hardened complaint can soften" with test_tabs {
+  tab = start()
+  tab.click("How to play")
+  expect tab.has_text(css("dialog"), "can still soften when a remark is let out of its lump.")
+}
