@@ -11,7 +11,7 @@ Save is Json
 live save = storage.slot("everything-you-didnt-say", Save {})
 
 pub live week = @save.value.week
-pub live moves_made = @save.value.moves.size
+pub live progress = (@week, @save.value.moves.size)
 pub live current = replay(@save.value)
 
 fn replay(saved: Save) -> Game {

@@ -101,7 +101,10 @@ test "no button on any card overwrites a week that its tab hasn't shown, and eac
   for shown in save_at_each_card() {
     tab.store(:local, save_key, shown)
     for label in tab.texts(css(".story button")) {
-      check_keeps_unseen_week(tab, shown, () => tab.click(css(".story button", text: label)))
+      check_keeps_unseen_week(tab, shown, () => {
+        tab.click(css(".story button", text: label))
+        if tab.count(css("dialog")) > 0 { tab.click(css("dialog button.danger")) }
+      })
     }
 
     check_keeps_unseen_week(tab, shown, () => {

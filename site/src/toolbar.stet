@@ -3,20 +3,8 @@ import icons { Icon }
 import widgets/dialog
 import ./help { Help }
 import ./notebook { Notebook }
+import ./questions
 import ./state
-
-action start_over() {
-  skip if running
-
-  is_sure = await dialog.confirm(
-    "Start this week over?",
-    detail: "All that you’ve said and swallowed will be forgotten.",
-    accept: "Back to Monday",
-    decline: "Keep going",
-    is_destructive: true,
-  )
-  if is_sure { state.start_week(state.week) }
-}
 
 pub view Toolbar() {
   var shows_notebook = false
@@ -29,11 +17,10 @@ pub view Toolbar() {
     <button type="button" class="ghost tool" on.click={@shows_help = true}>
       <Icon name={icons.chef_hat}/><span>"How to play"</span>
     </button>
-    <button type="button" class="ghost tool" on.click={start_over()}>
+    <button type="button" class="ghost tool" on.click={questions.start_over()}>
       <Icon name={icons.rotate_ccw}/><span>"Start over"</span>
     </button>
   </div>
-  <dialog.ConfirmDialog/>
   if @shows_help {
     <Leaf heading="How to play" on.close={@shows_help = false}><Help/></Leaf>
   }

@@ -1,4 +1,5 @@
 // The last card of a week, however it ends.
+import ../questions
 import ../rules/ending { ending_for }
 import ../rules/kitchen { Day, Person }
 import ../rules/ledger { Ledger }
@@ -34,7 +35,7 @@ view Summary(ledger: Ledger) {
     <li><b>"{tally.held}"</b>" never said"</li>
   </ul>
   <footer>
-    <button type="button" on.click={state.start_week(state.week)}>"Try this week again"</button>
+    <button type="button" on.click={questions.start_over()}>"Try this week again"</button>
     <button type="button" class="primary" on.click={state.start_shuffled_week()}>
       "Work a different week"
     </button>

@@ -34,6 +34,8 @@ test "the retort that ends the job comes with a warning" {
   expect tab.texts(css(".tally b")) == ["0", "0", "3"]
 
   tab.click("Try this week again")
+  expect tab.has_text(css("dialog"), "will be forgotten")
+  tab.click("Back to Monday")
   expect tab.texts(css(".ticket b")) == ["Credit", "Respect", "Credit", "Credit", "Credit"]
 }
 
