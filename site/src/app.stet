@@ -23,7 +23,7 @@ view Page() {
   }
 
   <main class="light" on.keydown={press(event)}>
-    <Masthead today={state.current.day}><Toolbar/></Masthead>
+    <Masthead week={state.week} today={state.current.day}><Toolbar/></Masthead>
     <div
       class="wall"
       class.night={state.current.scene() is none}

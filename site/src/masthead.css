@@ -11,7 +11,8 @@ header {
 }
 
 h1 { margin: 0; font-size: clamp(1.15rem, 4.5vw, 1.7rem); font-style: italic; letter-spacing: 0 }
-ol { display: flex; margin: 0; padding: 0; list-style: none }
+.week { margin: 0 0 0 auto; font: 700 0.8125rem var(--font-label); white-space: nowrap }
+ol { display: flex; margin: 0 auto 0 0; padding: 0; list-style: none }
 
 li {
   margin: 0;
@@ -25,6 +26,8 @@ li {
 [aria-current="date"] { color: var(--bottle); background: #f6dfa8 }
 
 @media (max-width: 40rem) {
+  h1 { flex: 100% }
+  .week { margin: 0 }
   ol { flex: 100%; order: 1; justify-content: space-between }
   li { padding-inline: 0.4rem }
 }

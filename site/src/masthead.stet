@@ -1,9 +1,10 @@
-// The shop's sign, with the days of the week.
+// The shop's sign, with the week's number and its days.
 import ./rules/kitchen { Day }
 
-pub view Masthead(today: Day, children: view()) {
+pub view Masthead(week: Int, today: Day, children: view()) {
   <header>
     <h1>"Everything You Didn’t Say"</h1>
+    <p class="week">"Week {week}"</p>
     <ol aria-label="The week">
       for day in Day.all {
         <li

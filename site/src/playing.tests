@@ -16,6 +16,17 @@ pub fn start() -> BrowserTab {
   tab
 }
 
+pub fn start_over(tab: BrowserTab) {
+  tab.click("Start over")
+  tab.click("Back to Monday")
+}
+
+pub fn choose_week(tab: BrowserTab, typed: Str) {
+  tab.click("Choose a week")
+  tab.type("Week number", typed)
+  tab.click("Start that week")
+}
+
 pub fn carry_on(tab: BrowserTab, times: Int = 1) {
   for _ in 0..times { tab.click(css(".carry-on")) }
 }

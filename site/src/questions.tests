@@ -1,10 +1,10 @@
-import test_tabs { css, open_tab }
-import ./playing { carry_on, open_save, save_key, start }
+import test_tabs { css, open_tab, role }
+import ./playing { carry_on, choose_week, open_save, save_key, start, swallow }
 import ./saves { save_on_evening }
 
 with test_tabs
 
-test "declining leaves a finished week as it was" {
+test "declining leaves a finished week as it was, and there's a way back to the first" {
   tab = open_save(save_on_evening(155, :sunday, ["the butter order", "the sandwich"]))
   carry_on(tab)
   (screen, saved) = (tab.screen(), tab.stored(:local, save_key))
@@ -12,7 +12,7 @@ test "declining leaves a finished week as it was" {
   speeches = tab.texts(css(".speech"))
   tab.click("Close")
 
-  for button in ["Try this week again"] {
+  for button in ["Try this week again", "Work a different week"] {
     tab.click(button)
     tab.click("Keep going")
     tab.click(button)
@@ -22,13 +22,89 @@ test "declining leaves a finished week as it was" {
 
   tab.click("Notebook")
   expect not speeches.is_empty() and tab.texts(css(".speech")) == speeches
+  tab.click("Close")
+
+  expect tab.texts(css(".week")) == ["Week 155"]
+  tab.click("Work a different week")
+  expect tab.has_text(css("dialog"), "This week will be forgotten")
+  tab.type("Week number", "1")
+  tab.click("Start that week")
+  expect tab.texts(css(".week, .story h2")) == ["Week 1", "Monday"]
+  expect tab.is_focused(css(".story"))
+  carry_on(tab)
+  expect tab.has_text(css(".story"), "lemon tart")
 }
 
 test "a question is withdrawn if another tab moves on while it's open" {
   first = start()
   second = open_tab("/")
-  first.click("Start over")
-  expect first.count(css("dialog")) == 1
-  second.click(css(".swallow"))
-  expect first.count(css("dialog")) == 0 and first.is_visible("Of course.")
+  for (question, move) in [("Start over", css(".swallow")), ("Choose a week", css(".carry-on"))] {
+    first.click(question)
+    expect first.count(css("dialog")) == 1
+    second.click(move)
+    expect first.count(css("dialog")) == 0 and first.screen() == second.screen()
+  }
+}
+
+test "the box starts with a shuffled week, drawn afresh each time" {
+  tab = start()
+  var drawn = Set<Int>()
+  for _ in 0..3 {
+    tab.click("Choose a week")
+    number = tab.value("Week number").to_int() else panic("the box should hold a number")
+    tab.press("enter")
+    expect 2 <= number <= 1_000_001 and tab.texts(css(".week")) == ["Week {number}"]
+    drawn.add(number)
+  }
+
+  expect drawn.size == 3
+}
+
+test "the box refuses anything but a week's number, and typing in it makes no move" {
+  tab = start()
+  screen = tab.screen()
+  tab.click("Choose a week")
+  for typed in ["", "0", "-5", "1.5", "abc", "1000002"] {
+    tab.type("Week number", typed)
+    expect tab.count(role(:alert)) == 0
+    tab.click("Start that week")
+    expect tab.texts(role(:alert)) == ["Enter a whole number from 1 to 1000001, in digits."]
+  }
+
+  tab.type("Week number", "12")
+  tab.press("escape")
+  expect tab.screen() == screen and tab.texts(css(".goodwill")) == ["5", "5", "5", "5"]
+  choose_week(tab, "1000001")
+  expect tab.texts(css(".week, .story h2")) == ["Week 1000001", "Monday"]
+}
+
+test "choosing the week in play starts it over" {
+  tab = start()
+  swallow(tab)
+  choose_week(tab, " 1 ")
+  expect tab.is_visible("Tie your apron")
+  expect tab.stored(:local, save_key) == `{"week":1,"moves":[]}`
+}
+
+test "keys make no move while a question is open, even after a click outside it" {
+  tab = start()
+  saved = tab.stored(:local, save_key)
+  tab.click(each("Start over", "Choose a week"))
+  for key in ["1", "tab", "2", "tab", "1", "tab", "2"] { tab.press(key) }
+  tab.point_at(css("dialog"), -50.0, -50.0)
+  tab.pointer_down()
+  tab.pointer_up()
+  tab.press("1")
+  expect tab.count(css("dialog")) == 1 and tab.stored(:local, save_key) == saved
+}
+
+test "holding Enter down on a button doesn't also accept its question" {
+  tab = start()
+  saved = tab.stored(:local, save_key)
+  tab.focus(each("Start over", "Choose a week"))
+  tab.key_down("enter")
+  expect tab.count(css("dialog")) == 1
+  for _ in 0..4 { tab.key_repeat("enter") }
+  tab.key_up("enter")
+  expect tab.stored(:local, save_key) == saved
 }

@@ -35,5 +35,3 @@ pub fn play(move: Move) {
 }
 
 pub fn start_week(number: Int) { replace_shown(Save { week: number }) }
-
-pub fn start_shuffled_week() { start_week(2 + Random.below(1_000_000)) }

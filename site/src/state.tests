@@ -1,5 +1,5 @@
 import test_tabs { BrowserTab, css, open_tab }
-import ./playing { open_save, save_key, start, survive_week, swallow }
+import ./playing { choose_week, open_save, save_key, start, start_over, survive_week, swallow }
 import ./saves { save_at_each_card }
 
 with test_tabs
@@ -81,6 +81,7 @@ test "a tab that's still showing last week's ending can't wipe out this week" {
   this_week = `{"week":7,"moves":["carry_on","swallow","carry_on"]}`
   tab.store(:local, save_key, this_week, is_heard: false)
   tab.click("Work a different week")
+  tab.click("Start that week")
   expect tab.stored(:local, save_key) == this_week
   expect tab.count(css(".ticket.done")) == 1
 }
@@ -107,10 +108,8 @@ test "no button on any card overwrites a week that its tab hasn't shown, and eac
       })
     }
 
-    check_keeps_unseen_week(tab, shown, () => {
-      tab.click("Start over")
-      tab.click("Back to Monday")
-    })
+    check_keeps_unseen_week(tab, shown, () => start_over(tab))
+    check_keeps_unseen_week(tab, shown, () => choose_week(tab, "1"))
   }
 }
 

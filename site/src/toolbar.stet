@@ -20,6 +20,9 @@ pub view Toolbar() {
     <button type="button" class="ghost tool" on.click={questions.start_over()}>
       <Icon name={icons.rotate_ccw}/><span>"Start over"</span>
     </button>
+    <button type="button" class="ghost tool" on.click={questions.ask_which_week()}>
+      <Icon name={icons.calendar_days}/><span>"Choose a week"</span>
+    </button>
   </div>
   if @shows_help {
     <Leaf heading="How to play" on.close={@shows_help = false}><Help/></Leaf>

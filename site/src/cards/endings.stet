@@ -5,7 +5,6 @@ import ../rules/kitchen { Day, Person }
 import ../rules/ledger { Ledger }
 import ../rules/tally { Tally }
 import ../speech/prose { units }
-import ../state
 import ./parts { Line }
 
 pub view Survived(ledger: Ledger) {
@@ -36,7 +35,7 @@ view Summary(ledger: Ledger) {
   </ul>
   <footer>
     <button type="button" on.click={questions.start_over()}>"Try this week again"</button>
-    <button type="button" class="primary" on.click={state.start_shuffled_week()}>
+    <button type="button" class="primary" on.click={questions.ask_which_week()}>
       "Work a different week"
     </button>
   </footer>

@@ -13,6 +13,7 @@ test "a week that's survived accounts for every unit" {
   expect tab.texts(css(".goodwill")) == ["1", "3", "2", "3"]
 
   tab.click("Work a different week")
+  tab.click("Start that week")
   expect tab.texts(css(".goodwill")) == ["5", "5", "5", "5"] and tab.count(css(".dollop")) == 0
   shuffled = tab.texts(css(".ticket b"))
   expect shuffled != ["Credit", "Respect", "Credit", "Credit", "Credit"]

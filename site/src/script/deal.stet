@@ -1,10 +1,18 @@
 // Deals the scenes into weeks. A day has four slights, and one kindness.
 import random
+import unicode
 import ../rules/week { Scene, Week }
 import ./kindnesses { kindnesses }
 import ./script { slights }
 
 const slights_a_day = 4
+pub const last_week = 1_000_001
+
+// Reads a week's number as a player types it.
+pub fn parse_week(typed: Str) -> Int? {
+  number = try unicode.trim(typed).parse_digits(10)
+  if 1 <= number <= last_week { number } else { none }
+}
 
 // The same number always gives the same week, so a saved game only needs its number and its moves.
 pub fn deal(number: Int) -> Week {

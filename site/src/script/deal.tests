@@ -35,3 +35,23 @@ test "a saved week's number still deals the same scenes" {
   hash.add(dealt.map(numbers).join("\n"))
   expect codec.hex(hash.digest()[..8]) == "f945a00a3cd49fae"
 }
+
+test parse_week {
+  "1"                    => 1
+  "1000001"              => 1_000_001
+  "  12 "                => 12
+  "\u{a0}12\u{3000}"     => 12
+  "007"                  => 7
+  ""                     => none
+  " "                    => none
+  "0"                    => none
+  "1000002"              => none
+  "99999999999999999999" => none
+  "-5"                   => none
+  "+5"                   => none
+  "1.5"                  => none
+  "1e3"                  => none
+  "1 2"                  => none
+  "1,000"                => none
+  "abc"                  => none
+}

@@ -1,0 +1,2 @@
+form p { margin: 0 }
+footer { justify-content: end }
