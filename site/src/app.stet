@@ -3,6 +3,7 @@ import ./cards/card { Card }
 import ./counter { Counter }
 import ./help { commands }
 import ./masthead { Masthead }
+import ./notice { Notice }
 import ./questions { Questions }
 import ./rail { Rail }
 import ./stage { Stage }
@@ -30,7 +31,10 @@ view Page() {
       class.shaken={state.current.phase is :tirade(_)}
     >
       <Rail game={state.current}/>
-      <Stage game={state.current}><Card key={state.progress} game={state.current}/></Stage>
+      <Stage game={state.current}>
+        <Notice/>
+        <Card key={state.progress} game={state.current}/>
+      </Stage>
     </div>
     <Counter game={state.current}/>
     <Questions/>

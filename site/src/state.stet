@@ -2,35 +2,56 @@
 // replayed from them, so no saved text can put it in a state that the rules couldn't reach.
 import json { Json }
 import storage
-import ./rules/game { Game, Move }
+import ./rules/game { Move }
+import ./rules/replay { replay }
 import ./script/deal { deal }
 
 data Save { week: Int = 1, moves: List<Move> = [] }
 Save is Json
 
 live save = storage.slot("everything-you-didnt-say", Save {})
+live replayed = replay(deal(@week), @save.value.moves)
 
 pub live week = @save.value.week
-pub live progress = (@week, @save.value.moves.size)
-pub live current = replay(@save.value)
+pub live progress = (@week, @replayed.moves_made)
+pub live current = @replayed.game
+pub live damage = find_damage()
 
-fn replay(saved: Save) -> Game {
-  var game = Game(deal(saved.week))
-  for move in saved.moves { _ = game.play(move) }
-  game
+pub type Damage =
+  | unreadable
+  // It became unreadable after this tab had read it, so the tab still has the week.
+  | remembered
+  | refused_move
+
+fn find_damage() -> Damage? {
+  if @replayed.moves_made < @save.value.moves.size { return :refused_move }
+
+  // If a save has failed since, the player has moved on, and the slot has a notice of its own.
+  if not @save.is_unreadable or @save.has_failed { return none }
+  if @save.value == Save {} { :unreadable } else { :remembered }
 }
 
 // If another tab has moved on meanwhile, the player was answering a card that has gone. Then
 // nothing is saved, and this tab catches up.
 fn replace_shown(next: Save) {
-  shown = copy @save.value
+  (shown, was_unreadable) = (copy @save.value, @save.is_unreadable)
+  @save.read_again()
+  if @save.is_unreadable != was_unreadable { return }
   @save.change(it => if it == shown { it = next })
+
+  // A slot only writes a value that has changed, even over text that it can't read. So to start the
+  // very week that's standing in for that text, it has to go by way of another value.
+  if @save.is_unreadable and next == shown {
+    detour = Save { ..next, moves: [:carry_on] }
+    @save.change(it => if it == shown { it = detour })
+    @save.change(it => if it == detour { it = next })
+  }
 }
 
 pub fn play(move: Move) {
   var trial = copy @current
   if trial.play(move) {
-    replace_shown(Save { week: @week, moves: @save.value.moves + [move] })
+    replace_shown(Save { week: @week, moves: @save.value.moves[..@replayed.moves_made] + [move] })
   }
 }
 

@@ -37,12 +37,12 @@ test "when two tabs answer the same card at once, the later answer is dropped" {
   expect tab.texts(css(".goodwill")) == ["5", "5", "5", "5"]
 }
 
-test "moves in a save that the rules don't allow are ignored" {
+test "no move in a save is made after one that the rules don't allow" {
   tab = open_save(`{"week":1,"moves":["speak","carry_on","swallow","swallow",{"confide":0}]}`)
-  expect tab.texts(css(".amount")) == ["3 of 8", "0 of 8", "0 of 8", "0 of 8"]
+  expect tab.texts(css(".amount")) == ["0 of 8", "0 of 8", "0 of 8", "0 of 8"]
   expect tab.texts(css(".goodwill")) == ["5", "5", "5", "5"]
-  tab.click("Carry on")
-  expect tab.texts(css(".say small")) == ["−1 goodwill with Mimi"]
+  tab.click("Tie your apron")
+  expect tab.texts(css(".say small")) == ["−2 goodwill with Bastien"]
 }
 
 test "the week can be played when there's no room to save it" {
@@ -120,4 +120,17 @@ test "a week can be started over when there's no room to save it" {
   tab.click("Start over")
   tab.click("Back to Monday")
   expect tab.is_visible("Tie your apron")
+}
+
+test "a tab whose last save failed can't overwrite a week that it has missed" {
+  tab = open_save(each(`{"week":1}`, "custard"))
+  tab.set_storage_full(true)
+  tab.click("Tie your apron")
+  tab.set_storage_full(false)
+  unseen = `{"week":99,"moves":["carry_on","swallow"]}`
+  tab.store(:local, save_key, unseen, is_heard: false)
+  for _ in 0..2 { start_over(tab) }
+  choose_week(tab, "12")
+  expect tab.stored(:local, save_key) == unseen
+  expect tab.is_visible("Your changes couldn't be saved on this device.")
 }

@@ -142,6 +142,11 @@ test "a busy evening leaves the éclairs' labels in sight, and every topic in re
   check_busy_evening(save_on_evening(74, :thursday, []), 16)
 }
 
+test "so does one with a notice above it" {
+  set_time_limit(120s)
+  check_busy_evening(save_on_evening(74, :thursday, []).replace("]", `,"speak"]`), 16)
+}
+
 // This was the busiest in a search of 200,000 weeks, and 18 of its topics have a warning.
 test "so does the busiest evening that's known" {
   set_time_limit(120s)

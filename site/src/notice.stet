@@ -1,0 +1,14 @@
+// Tells the player that their save is damaged, until they save a sound one.
+import ./state { Damage }
+
+pub view Notice() {
+  <div id="notice" role="alert">
+    if state.damage is some(damage) { <p class="notice">{explain(damage)}</p> }
+  </div>
+}
+
+table explain(damage: Damage) -> Str {
+  :unreadable   => "Your save is damaged and couldn’t be read, so this is the first week."
+  :remembered   => "Your save is damaged and couldn’t be read. Your next move will save this week again."
+  :refused_move => "Your save is damaged: it has a move that the rules don’t allow. You’re just before that move, and the rest of the week was lost."
+}
