@@ -10,6 +10,10 @@ import ./stage { Stage }
 import ./state
 import ./toolbar { Toolbar }
 
+// Only the two questions can start a week, and only that or a move can change the save.
+claim never uses state.start_week except [questions.start_over, questions.WhichWeek]
+claim never uses Storage.set except [state.play, state.start_week]
+
 view Page() {
   var listener = shortcuts.Listener()
 

@@ -9,7 +9,7 @@ fn save_text(week: Int, moves: List<Move>) -> Text {
   "\{\"week\":{week},\"moves\":{json.encode(moves)}}"
 }
 
-// The save on one evening, after always going home, and swallowing each retort that isn't in `said`.
+// The save on one evening, after always going home, and saying only the retorts in `said`.
 pub fn save_on_evening(week: Int, day: Day, said: [Str]) -> Text {
   var game = Game(deal(week)), moves = List<Move>()
   while game.day != day or game.phase != :evening {

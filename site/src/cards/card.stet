@@ -8,7 +8,13 @@ import ./scenes
 pub view Card(game: Game) {
   // Each new card takes the focus, so that a screen reader starts from its top. That could cut
   // off a notice that came with the page, so the notice is also the card's description.
-  <section class="story" aria-label="What’s happening" aria-describedby="notice" tabindex="-1" autofocus>
+  <section
+    class="story"
+    aria-label="What’s happening"
+    aria-describedby="notice"
+    tabindex="-1"
+    autofocus
+  >
     match game.phase {
       :morning => <scenes.Morning game={game}/>
       :choosing(slight) => <scenes.Choosing

@@ -1,11 +1,15 @@
 // What a quiet word will bring, worked out before it's had.
-import ./game { Game, quiet_word_goodwill }
+import ./game { Game, Move, quiet_word_goodwill }
+import ./kitchen { Person }
 import ./outburst { Outburst }
 
 // The change in the listener's goodwill, and whether that leaves them none.
 pub data Price { goodwill: Int, ends_job: Bool }
 
 pub fn quiet_word_price(game: Game, id: Int) -> Price {
+  require game.ledger.remarks.get(id)?.fate == :held
+  claim never panics except [prelude.Slice.sum]
+
   lump = game.ledger.lump_with(id) else panic("a topic for a quiet word isn't held")
   listener = game.ledger.remarks[id].slight.culprit
   subject = game.ledger.remarks[id].slight.gripe.subject
@@ -16,5 +20,36 @@ pub fn quiet_word_price(game: Game, id: Int) -> Price {
     quiet_word_goodwill(lump.hardness(game.day))
   }
 
-  Price { goodwill, ends_job: game.goodwill(listener) + goodwill <= 0 }
+  Price { goodwill, ends_job: i128(game.goodwill(listener)) + goodwill <= 0 }
+}
+
+// Only a sum too large for an Int can stop these calls from returning.
+pub proof fn quiet_word_brings_its_price(game: Game, id: Int) {
+  require game.phase == :evening and game.ledger.remarks.get(id)?.fate == :held
+
+  spec listener = game.ledger.remarks[id].slight.culprit
+  claim if quiet_word_price(game, id) returns price and heard_out(game, id) returns heard {
+    heard.phase is :confided(..) | :reckoning(_) and every person: Person {
+      heard.goodwill(person)
+        == game.goodwill(person) + (if person == listener { price.goodwill } else { 0 })
+    }
+  }
+
+  // Nobody loses the job unwarned, or is warned for nothing.
+  claim if quiet_word_price(game, id) returns price
+      and played(heard_out(game, id), :carry_on) returns next {
+    (next.phase is :dismissed(_)) == price.ends_job
+  }
+}
+
+// For the claims above, this has the word, and goes through any outburst to its answer.
+fn heard_out(game: Game, id: Int) -> Game {
+  begun = played(game, :confide(id))
+  if begun.phase is :brink(..) { played(played(begun, :carry_on), :carry_on) } else { begun }
+}
+
+fn played(game: Game, move: Move) -> Game {
+  var next = game
+  _ = next.play(move)
+  next
 }
