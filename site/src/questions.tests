@@ -1,4 +1,4 @@
-import test_tabs { css, open_tab, role }
+import test_tabs { css, open_tab }
 import ./playing { carry_on, choose_week, open_save, save_key, start, swallow }
 import ./saves { save_on_evening }
 
@@ -66,9 +66,10 @@ test "the box refuses anything but a week's number, and typing in it makes no mo
   tab.click("Choose a week")
   for typed in ["", "0", "-5", "1.5", "abc", "1000002"] {
     tab.type("Week number", typed)
-    expect tab.count(role(:alert)) == 0
+    expect tab.count(css("dialog [role=alert]")) == 0
     tab.click("Start that week")
-    expect tab.texts(role(:alert)) == ["Enter a whole number from 1 to 1000001, in digits."]
+    expect tab.texts(css("dialog [role=alert]"))
+      == ["Enter a whole number from 1 to 1000001, in digits."]
   }
 
   tab.type("Week number", "12")
