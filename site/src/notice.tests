@@ -5,8 +5,9 @@ import ./saves { save_at_each_card }
 with test_tabs
 
 const unreadable = `{"week":`
-const refused = `{"week":1,"moves":["carry_on","swallow","speak","carry_on","speak"]}`
-const refused_at_once = `{"week":1,"moves":[{"confide":-1}]}`
+const refused = `{"rules":2,"week":1,"moves":["carry_on","swallow","speak","carry_on","speak"]}`
+const refused_at_once = `{"rules":2,"week":1,"moves":[{"confide":-1}]}`
+const outdated = `{"week":74,"moves":["carry_on","swallow"]}`
 
 fn open_damaged(text: Str) -> BrowserTab {
   tab = open_blank_tab()
@@ -30,7 +31,7 @@ fn press(tab: BrowserTab, button: Press) {
 }
 
 test "a save that can't be read opens the first week, with a notice, and is left alone" {
-  text = each(unreadable, "", "null", `{"week":7,"moves":["dance"]}`)
+  text = each(unreadable, "", "null", `{"rules":2,"week":7,"moves":["dance"]}`)
   tab = open_damaged(text)
   for _ in 0..2 {
     expect notice(tab) == "Your save is damaged and couldn’t be read, so this is the first week."
@@ -50,11 +51,12 @@ test "a save resumes just before a move that the rules refuse, with a notice" {
   carry_on(tab)
   tab.reload()
   expect tab.texts(css(".say small")) == ["−1 goodwill with Mimi"] and notice(tab) == ""
-  expect tab.stored(:local, save_key) == `{"week":1,"moves":["carry_on","swallow","carry_on"]}`
+  expect tab.stored(:local, save_key)
+    == `{"rules":2,"week":1,"moves":["carry_on","swallow","carry_on"]}`
 }
 
 test "a move, or starting a week, saves a sound week and ends the notice" {
-  tab = open_damaged(each(unreadable, refused, refused_at_once))
+  tab = open_damaged(each(unreadable, refused, refused_at_once, outdated))
   expect notice(tab) != ""
   press(tab, each(Press.all))
   screen = tab.screen()
@@ -64,15 +66,15 @@ test "a move, or starting a week, saves a sound week and ends the notice" {
 }
 
 test "they end it when there's no room to save, too" {
-  tab = open_damaged(each(unreadable, refused))
+  tab = open_damaged(each(unreadable, refused, outdated))
   tab.set_storage_full(true)
   press(tab, each(Press.all))
   expect notice(tab) == ""
 }
 
 test "a tab that shows a damaged save can't overwrite a week that it has missed" {
-  tab = open_damaged(each(unreadable, refused))
-  unseen = each(`{"week":99,"moves":["carry_on"]}`, `{"week":1,"moves":[]}`)
+  tab = open_damaged(each(unreadable, refused, outdated))
+  unseen = each(`{"rules":2,"week":99,"moves":["carry_on"]}`, `{"rules":2,"week":1,"moves":[]}`)
   tab.store(:local, save_key, unseen, is_heard: false)
   press(tab, each(Press.all))
   expect tab.stored(:local, save_key) == unseen and tab.screen() == open_tab("/").screen()
@@ -95,4 +97,30 @@ test "a first visit gets no notice, and nor does a sound save on any card" {
     tab.reload()
     expect notice(tab) == "" and tab.stored(:local, save_key) == save
   }
+}
+
+test "a save from the old rules opens its week on Monday, with a notice until the first move" {
+  tab = open_damaged(outdated)
+  for _ in 0..2 {
+    expect notice(tab).starts_with("The rules have changed")
+    expect tab.texts(css(".week, .story h2")) == ["Week 74", "Monday"]
+    expect tab.texts(css(".amount")) == ["0 of 8", "0 of 8", "0 of 8", "0 of 8"]
+    expect tab.stored(:local, save_key) == outdated and tab.stored_keys(:local) == [save_key]
+    tab.reload()
+  }
+
+  carry_on(tab)
+  expect notice(tab) == ""
+  tab.reload()
+  expect notice(tab) == "" and tab.is_visible(css(".swallow"))
+  expect tab.stored(:local, save_key) == `{"rules":2,"week":74,"moves":["carry_on"]}`
+}
+
+test "that's the notice even if the old rules would have refused one of its moves" {
+  expect notice(open_damaged(`{"week":1,"moves":["speak"]}`)).starts_with("The rules have changed")
+}
+
+test "an old save with no moves has lost nothing, and gets no notice" {
+  tab = open_damaged(`{"week":74,"moves":[]}`)
+  expect notice(tab) == "" and tab.texts(css(".week, .story h2")) == ["Week 74", "Monday"]
 }

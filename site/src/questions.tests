@@ -84,7 +84,7 @@ test "choosing the week in play starts it over" {
   swallow(tab)
   choose_week(tab, " 1 ")
   expect tab.is_visible("Tie your apron")
-  expect tab.stored(:local, save_key) == `{"week":1,"moves":[]}`
+  expect tab.stored(:local, save_key) == `{"rules":2,"week":1,"moves":[]}`
 }
 
 test "keys make no move while a question is open, even after a click outside it" {

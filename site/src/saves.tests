@@ -6,7 +6,7 @@ import ./rules/kitchen { Day }
 import ./script/deal { deal }
 
 fn save_text(week: Int, moves: List<Move>) -> Text {
-  "\{\"week\":{week},\"moves\":{json.encode(moves)}}"
+  "\{\"rules\":2,\"week\":{week},\"moves\":{json.encode(moves)}}"
 }
 
 // The save on one evening, after always going home, and saying only the retorts in `said`.

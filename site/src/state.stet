@@ -6,11 +6,16 @@ import ./rules/game { Move }
 import ./rules/replay { replay }
 import ./script/deal { deal }
 
-data Save { week: Int = 1, moves: List<Move> = [] }
+// This goes up whenever a saved move would come to mean something else.
+const current_rules = 2
+
+// Saves from before the kitchen remembered don't say which rules they were played by.
+data Save { rules: Int = 1, week: Int = 1, moves: List<Move> = [] }
 Save is Json
 
 live save = storage.slot("everything-you-didnt-say", Save {})
-live replayed = replay(deal(@week), @save.value.moves)
+live is_outdated = @save.value.rules != current_rules and not @save.value.moves.is_empty()
+live replayed = replay(deal(@week), if @is_outdated { [] } else { @save.value.moves })
 
 pub live week = @save.value.week
 pub live progress = (@week, @replayed.moves_made)
@@ -22,8 +27,10 @@ pub type Damage =
   // It became unreadable after this tab had read it, so the tab still has the week.
   | remembered
   | refused_move
+  | changed_rules
 
 fn find_damage() -> Damage? {
+  if @is_outdated { return :changed_rules }
   if @replayed.moves_made < @save.value.moves.size { return :refused_move }
 
   // If a save has failed since, the player has moved on, and the slot has a notice of its own.
@@ -51,8 +58,9 @@ fn replace_shown(next: Save) {
 pub fn play(move: Move) {
   var trial = copy @current
   if trial.play(move) {
-    replace_shown(Save { week: @week, moves: @save.value.moves[..@replayed.moves_made] + [move] })
+    moves = @save.value.moves[..@replayed.moves_made] + [move]
+    replace_shown(Save { rules: current_rules, week: @week, moves })
   }
 }
 
-pub fn start_week(number: Int) { replace_shown(Save { week: number }) }
+pub fn start_week(number: Int) { replace_shown(Save { rules: current_rules, week: number }) }

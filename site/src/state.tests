@@ -28,7 +28,7 @@ test "when two tabs answer the same card at once, the later answer is dropped" {
   tab = start()
 
   // Another tab has swallowed Bastien's retort and gone on to Mimi's, and this one hasn't heard.
-  ahead = `{"week":1,"moves":["carry_on","swallow","carry_on"]}`
+  ahead = `{"rules":2,"week":1,"moves":["carry_on","swallow","carry_on"]}`
   tab.store(:local, save_key, ahead, is_heard: false)
   expect tab.texts(css(".say small")) == ["−2 goodwill with Bastien"]
   tab.click(css(".say"))
@@ -38,7 +38,9 @@ test "when two tabs answer the same card at once, the later answer is dropped" {
 }
 
 test "no move in a save is made after one that the rules don't allow" {
-  tab = open_save(`{"week":1,"moves":["speak","carry_on","swallow","swallow",{"confide":0}]}`)
+  tab = open_save(
+    `{"rules":2,"week":1,"moves":["speak","carry_on","swallow","swallow",{"confide":0}]}`
+  )
   expect tab.texts(css(".amount")) == ["0 of 8", "0 of 8", "0 of 8", "0 of 8"]
   expect tab.texts(css(".goodwill")) == ["5", "5", "5", "5"]
   tab.click("Tie your apron")
@@ -78,7 +80,7 @@ test "starting over asks first" {
 
 test "a tab that's still showing last week's ending can't wipe out this week" {
   tab = survive_week()
-  this_week = `{"week":7,"moves":["carry_on","swallow","carry_on"]}`
+  this_week = `{"rules":2,"week":7,"moves":["carry_on","swallow","carry_on"]}`
   tab.store(:local, save_key, this_week, is_heard: false)
   tab.click("Work a different week")
   tab.click("Start that week")
@@ -88,7 +90,7 @@ test "a tab that's still showing last week's ending can't wipe out this week" {
 
 // Opens a save, and then has another tab save a different week without this one hearing of it.
 fn check_keeps_unseen_week(tab: BrowserTab, shown: Str, steps: fn()) {
-  unseen = `{"week":99,"moves":["carry_on","swallow"]}`
+  unseen = `{"rules":2,"week":99,"moves":["carry_on","swallow"]}`
   tab.store(:local, save_key, shown)
   tab.store(:local, save_key, unseen, is_heard: false)
   steps()
@@ -127,7 +129,7 @@ test "a tab whose last save failed can't overwrite a week that it has missed" {
   tab.set_storage_full(true)
   tab.click("Tie your apron")
   tab.set_storage_full(false)
-  unseen = `{"week":99,"moves":["carry_on","swallow"]}`
+  unseen = `{"rules":2,"week":99,"moves":["carry_on","swallow"]}`
   tab.store(:local, save_key, unseen, is_heard: false)
   for _ in 0..2 { start_over(tab) }
   choose_week(tab, "12")

@@ -24,7 +24,7 @@ fn numbers(scene: Scene) -> Text {
 }
 
 // If this fails, an old save would replay against other scenes, and accuse people of remarks that
-// the player never swallowed. Give state.stet a new key before changing the digest.
+// the player never swallowed. Raise current_rules in state.stet before changing the digest.
 test "a saved week's number still deals the same scenes" {
   weeks = [1, 2, 3, 4, 5, 6, 654_321, 1_000_001].map(number => deal(number))
   dealt = weeks.flat_map(week => week.days.flat_map(scenes => scenes))
