@@ -1,5 +1,6 @@
 // Steps that the page tests share. Most play the first week, which is the same every time.
 import test_tabs { BrowserTab, css, open_tab }
+import ./rules/kitchen { Person }
 
 pub const save_key = "everything-you-didnt-say"
 
@@ -25,6 +26,11 @@ pub fn choose_week(tab: BrowserTab, typed: Str) {
   tab.click("Choose a week")
   tab.type("Week number", typed)
   tab.click("Start that week")
+}
+
+// What it says beside each person's goodwill.
+pub fn stances(tab: BrowserTab) -> List<Text> {
+  Person.all.map(person => tab.texts(css(".standing.{person.name} .stance")).join(" "))
 }
 
 pub fn carry_on(tab: BrowserTab, times: Int = 1) {

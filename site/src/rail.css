@@ -44,6 +44,7 @@ i { font-style: normal; color: var(--raspberry) }
 }
 
 .standing b { font-size: 1.05rem; white-space: nowrap; animation: beat 0.6s }
+.stance { display: block; font-size: 0.72rem; font-weight: 700; line-height: 1.1 }
 .low { color: var(--raspberry); background: #ffe1e1 }
 
 @keyframes beat { 35% { scale: 1.45 } }

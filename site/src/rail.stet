@@ -3,6 +3,7 @@ import ./drawing/face { Mood }
 import ./drawing/people { Portrait }
 import ./rules/game { Game, starting_goodwill }
 import ./rules/kitchen { Person }
+import ./rules/memory { Memory }
 import ./rules/week { Scene }
 
 // The sharpest retort costs this much, so it could be the last.
@@ -18,7 +19,7 @@ pub view Rail(game: Game) {
     }
     <ul aria-label="Goodwill">
       for person in Person.all {
-        <Standing person={person} goodwill={game.goodwill(person)}/>
+        <Standing person={person} goodwill={game.goodwill(person)} memory={game.memory}/>
       }
     </ul>
   </div>
@@ -43,14 +44,15 @@ view Tickets(title: Str, scenes: [Scene], position: Int?) {
   </ol>
 }
 
-view Standing(person: Person, goodwill: Int) {
-  <li class="standing" class.low={goodwill <= low_goodwill}>
-    <Portrait person={person} mood={mood(goodwill)}/>
+view Standing(person: Person, goodwill: Int, memory: Memory) {
+  <li class="standing {person.name}" class.low={goodwill <= low_goodwill}>
+    <Portrait person={person} mood={if memory.is_hurt(person) { :cross } else { mood(goodwill) }}/>
     <span>
       "{person.label} "
       <b key={goodwill}>
         <i aria-hidden="true">"♥ "</i><span class="goodwill">"{max(goodwill, 0)}"</span>
       </b>
+      if memory.is_hurt(person) { <small class="stance hurt">"Hurt"</small> }
     </span>
   </li>
 }

@@ -9,10 +9,10 @@ fn save_text(week: Int, moves: List<Move>) -> Text {
   "\{\"rules\":2,\"week\":{week},\"moves\":{json.encode(moves)}}"
 }
 
-// The save on one evening, after always going home, and saying only the retorts in `said`.
-pub fn save_on_evening(week: Int, day: Day, said: [Str]) -> Text {
+// The save at some point of a week, after always going home, and saying only the retorts in `said`.
+pub fn save_when(week: Int, said: [Str], has_arrived: fn(Game) -> Bool) -> Text {
   var game = Game(deal(week)), moves = List<Move>()
-  while game.day != day or game.phase != :evening {
+  while not has_arrived(game) {
     move: Move = match game.phase {
       :choosing(slight) => if said.has(slight.words.matter) { :speak } else { :swallow }
       else => :carry_on
@@ -25,19 +25,23 @@ pub fn save_on_evening(week: Int, day: Day, said: [Str]) -> Text {
   save_text(week, moves)
 }
 
+pub fn save_on_evening(week: Int, day: Day, said: [Str]) -> Text {
+  save_when(week, said, game => game.day == day and game.phase == :evening)
+}
+
 table card(phase: Phase) -> Str {
-  :morning      => "morning"
-  :choosing(_)  => "choosing"
-  :spoke(_)     => "spoke"
-  :swallowed(_) => "swallowed"
-  :kindness(_)  => "kindness"
-  :brink(..)    => "brink"
-  :tirade(_)    => "tirade"
-  :reckoning(_) => "reckoning"
-  :evening      => "evening"
-  :confided(..) => "confided"
-  :dismissed(_) => "dismissed"
-  :survived     => "survived"
+  :morning       => "morning"
+  :choosing(_)   => "choosing"
+  :spoke(_)      => "spoke"
+  :swallowed(_)  => "swallowed"
+  :kindness(_)   => "kindness"
+  :brink(..)     => "brink"
+  :tirade(_)     => "tirade"
+  :reckoning(..) => "reckoning"
+  :evening       => "evening"
+  :confided(..)  => "confided"
+  :dismissed(_)  => "dismissed"
+  :survived      => "survived"
 }
 
 // For each kind of card, the save from 30 weeks of random play in which the éclairs were fullest.

@@ -44,7 +44,7 @@ fn offer(game: Game, move: Move) -> Text {
       risk = if next.ledger.is_overfull(subject) { " It will be overfull" } else { "" }
       "Swallow it {units(piped)} into {subject.label}{risk}"
     }
-    (:confide(id), :reckoning(outburst)) => {
+    (:confide(id), :reckoning(outburst, _)) => {
       price = "{outburst.subject.label} will burst, {change(game, next, outburst.listener)} ♥"
       "{capitalized(game.ledger.remarks[id].slight.words.matter)} {price}{warning}"
     }
@@ -103,7 +103,7 @@ fn check_card(tab: BrowserTab, before: Game, game: Game) {
       expect tab.texts(css(".speech p")).join("\n") == compose(outburst).transcript()
       expect tab.count(css(".splat")) == before.ledger.filling(outburst.subject)
     }
-    :reckoning(outburst) => {
+    :reckoning(outburst, _) => {
       expect tab.texts(css(".point")) == points(outburst)
         .map(point => "{point.finding.label} {signed(point.goodwill)} {point.text}")
     }
@@ -182,7 +182,7 @@ fn play_week(week: Int) -> Text {
 // Between them, these weeks reach every ending, and burst every éclair.
 const endings: List<(Int, Text)> = [
   (4, "Light as choux"),
-  (16, "Holding together"),
+  (18, "Holding together"),
   (2, "The perfect employee"),
   (85, "The perfect employee"),
   (3, "Let go on a Thursday"),

@@ -47,7 +47,7 @@ fn topic(phase: Phase) -> Subject? {
       slight.gripe.subject
     :kindness(kindness) => kindness.subject
     :brink(_, subject) => subject
-    :tirade(outburst) | :reckoning(outburst) => outburst.subject
+    :tirade(outburst) | :reckoning(outburst, _) => outburst.subject
     :morning | :evening | :dismissed(_) | :survived => none
   }
 }
@@ -58,7 +58,7 @@ table own_mood(phase: Phase) -> Mood {
   :spoke(_)                                  => :smug
   :swallowed(_) or :brink(..)                => :gulping
   :tirade(_)                                 => :shouting
-  :reckoning(_) or :dismissed(_)             => :sheepish
+  :reckoning(..) or :dismissed(_)            => :sheepish
   :kindness(_) or :confided(..) or :survived => :warm
 }
 
@@ -70,7 +70,7 @@ fn visitor(phase: Phase) -> (Person, Mood)? {
     :kindness(kindness) => (kindness.friend, :warm)
     :brink(listener, _) => (listener, :calm)
     :tirade(outburst) => (outburst.listener, :shocked)
-    :reckoning(outburst) =>
+    :reckoning(outburst, _) =>
       (outburst.listener, if outburst.goodwill() < 0 { :cross } else { :sheepish })
     :evening => none
     :confided(slight, _) => (slight.culprit, :sheepish)

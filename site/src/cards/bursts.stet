@@ -1,11 +1,12 @@
 // The three cards of an outburst: the moment before, the speech and the answer.
 import ../rules/kitchen { Person, Subject }
+import ../rules/memory { Reaction }
 import ../rules/outburst { Outburst }
 import ../rules/week { Scene }
 import ../speech/prose { signed }
 import ../speech/reply
 import ../speech/tirade { compose }
-import ./parts { CarryOn, Change, Line, OwnLine }
+import ./parts { CarryOn, Change, Line, OwnLine, Remembered }
 
 pub view Brink(listener: Person, subject: Subject, scene: Scene?) {
   match scene {
@@ -44,7 +45,7 @@ pub view Speech(outburst: Outburst) {
   </blockquote>
 }
 
-pub view Reckoning(outburst: Outburst, scene: Scene?) {
+pub view Reckoning(outburst: Outburst, reaction: Reaction, scene: Scene?) {
   <p class="setting">"Something drips. {outburst.listener.label} takes it point by point."</p>
   for point in reply.points(outburst) {
     <p class="point {point.finding.name}">
@@ -56,6 +57,7 @@ pub view Reckoning(outburst: Outburst, scene: Scene?) {
   asides = reply.asides(outburst)
 
   if not asides.is_empty() { <p class="setting aside">{asides.join(" ")}</p> }
+  <Remembered person={outburst.listener} reaction={reaction}/>
   <footer>
     <Change person={outburst.listener} goodwill={outburst.goodwill()}/>
     <CarryOn

@@ -1,5 +1,6 @@
 import test_tabs { css }
-import ../playing { answer, carry_on, start, swallow }
+import ../playing { answer, carry_on, open_save, stances, start, swallow }
+import ../saves { save_when }
 
 test "a Monday of swallowing bursts at Pim, who did none of it" with test_tabs {
   tab = start()
@@ -17,6 +18,7 @@ test "a Monday of swallowing bursts at Pim, who did none of it" with test_tabs {
   )
   expect tab.count(css(".splat")) == 9 and tab.count(css(".splat.odile")) == 4
   expect tab.texts(css(".amount")) == ["0 of 8", "0 of 8", "0 of 8", "2 of 8"]
+  expect stances(tab) == ["", "", "", ""]
 
   tab.click("Breathe")
   expect tab.texts(css(".point b")) == ["Wrong person −3"]
@@ -26,6 +28,8 @@ test "a Monday of swallowing bursts at Pim, who did none of it" with test_tabs {
   )
   expect tab.texts(css(".change")) == ["−3 goodwill with Pim"]
   expect tab.texts(css(".goodwill")) == ["5", "5", "5", "2"]
+  expect tab.texts(css(".remembered")) == ["Pim is hurt, until you apologize."]
+  expect stances(tab) == ["", "", "", "Hurt"]
 
   tab.click("Fetch a cloth")
   expect tab.count(css(".splat")) == 0
@@ -41,4 +45,11 @@ test "the slight that set an outburst off still gets its retort" with test_tabs 
   tab.click("Now, where were we?")
   tab.click(css(".swallow"))
   expect tab.texts(css(".credit .complaint q")) == ["I mind about the magazine."]
+}
+
+test "a kindness from somebody who's hurt earns nothing, and its card says why" with test_tabs {
+  tab = open_save(save_when(257, [], game => game.day == :friday and game.phase is :kindness(_)))
+  expect tab.texts(css(".remembered")) == ["Bastien is still hurt, so it earns nothing."]
+  expect tab.texts(css(".change")) == ["±0 goodwill with Bastien"]
+  expect tab.texts(css(".goodwill"))[1] == "2"
 }

@@ -24,14 +24,21 @@ pub view Card(game: Game) {
       />
       :spoke(slight) => <scenes.Spoke slight={slight}/>
       :swallowed(slight) => <scenes.Swallowed slight={slight} game={game}/>
-      :kindness(kindness) => <scenes.Kind kindness={kindness}/>
+      :kindness(kindness) => <scenes.Kind
+        kindness={kindness}
+        is_hurt={game.memory.is_hurt(kindness.friend)}
+      />
       :brink(listener, subject) => <bursts.Brink
         listener={listener}
         subject={subject}
         scene={game.scene()}
       />
       :tirade(outburst) => <bursts.Tirade outburst={outburst}/>
-      :reckoning(outburst) => <bursts.Reckoning outburst={outburst} scene={game.scene()}/>
+      :reckoning(outburst, reaction) => <bursts.Reckoning
+        outburst={outburst}
+        reaction={reaction}
+        scene={game.scene()}
+      />
       :evening => <evening.Evening game={game}/>
       :confided(slight, hardness) => <evening.Confided slight={slight} hardness={hardness}/>
       :dismissed(person) => <endings.Dismissed person={person} day={game.day} ledger={game.ledger}/>

@@ -1,6 +1,7 @@
 // The pieces that cards are made from.
 import ../rules/game { Move }
 import ../rules/kitchen { Person }
+import ../rules/memory { Reaction }
 import ../speech/prose { signed }
 import ../state
 
@@ -22,4 +23,12 @@ pub view OwnLine(text: Str) {
 
 pub view Change(person: Person, goodwill: Int) {
   <p class="change" class.loss={goodwill < 0}>"{signed(goodwill)} goodwill with {person.label}"</p>
+}
+
+// Says what somebody will remember of this card.
+pub view Remembered(person: Person, reaction: Reaction) {
+  match reaction {
+    :unmoved => {}
+    :hurt(_) => <p class="remembered hurt">"{person.label} is hurt, until you apologize."</p>
+  }
 }

@@ -97,11 +97,20 @@ pub view Swallowed(slight: Slight, game: Game) {
   <footer><CarryOn/></footer>
 }
 
-pub view Kind(kindness: Kindness) {
+pub view Kind(kindness: Kindness, is_hurt: Bool) {
   <p class="setting">{kindness.setting}</p>
   <Line speaker={kindness.friend} text={kindness.line}/>
-  <p class="setting">"The {kindness.subject.label} éclair holds. It’s a nice moment."</p>
-  <footer><Change person={kindness.friend} goodwill={kindness_goodwill}/><CarryOn/></footer>
+  <p class="setting">
+    "The {kindness.subject.label} éclair holds. "
+    if is_hurt { "It ought to be a nice moment." } else { "It’s a nice moment." }
+  </p>
+  if is_hurt {
+    <p class="remembered hurt">"{kindness.friend.label} is still hurt, so it earns nothing."</p>
+  }
+  <footer>
+    <Change person={kindness.friend} goodwill={if is_hurt { 0 } else { kindness_goodwill }}/>
+    <CarryOn/>
+  </footer>
 }
 
 table forecast(day: Day) -> Str {

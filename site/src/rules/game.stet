@@ -4,6 +4,7 @@ import ./kitchen { Day, Person, Slight, Subject }
 import ./laws
 import ./ledger { Ledger }
 import ./lump { Hardness, Remark }
+import ./memory { Memory, Reaction }
 import ./outburst { Outburst }
 import ./week { Kindness, Scene, Week }
 
@@ -22,7 +23,7 @@ pub type Phase =
   // Somebody has touched an overfull éclair, and nothing can stop it now.
   | brink(listener: Person, subject: Subject)
   | tirade(Outburst)
-  | reckoning(Outburst)
+  | reckoning(outburst: Outburst, reaction: Reaction)
   | evening
   | confided(slight: Slight, hardness: Hardness)
   | dismissed(Person)
@@ -35,6 +36,7 @@ pub type Game {
   pub readonly position: Size = 0,
   pub readonly phase: Phase = :morning,
   pub readonly ledger: Ledger = Ledger(),
+  pub readonly memory: Memory = Memory(),
   // Anybody who isn't in here still has the goodwill that they started with.
   standings: Map<Person, Int> = Map(),
 }
@@ -53,7 +55,7 @@ pub type Game {
   claim laws.is_on_script(self)
   // Somebody's goodwill can only be gone while the player is seeing why, or has been let go for it.
   claim match @phase {
-    :spoke(_) | :reckoning(_) | :confided(..) => true
+    :spoke(_) | :reckoning(..) | :confided(..) => true
     :dismissed(person) => @goodwill(person) <= 0
     else => every person: Person { @goodwill(person) > 0 }
   }
@@ -78,7 +80,7 @@ pub fn Game.scene(self) -> Scene? {
 
 // The outburst that's being delivered or answered now.
 pub fn Game.outburst(self) -> Outburst? {
-  if @phase is :tirade(outburst) | :reckoning(outburst) { outburst } else { none }
+  if @phase is :tirade(outburst) | :reckoning(outburst, _) { outburst } else { none }
 }
 
 pub fn Game.goodwill(self, person: Person) -> Int { @standings.get(person) else starting_goodwill }
@@ -163,8 +165,11 @@ pub fn Game.play(edit self, move: Move) -> Bool {
 
   // Each speech is given once, and then answered once.
   claim if result { (@phase is :tirade(_)) == (old @phase is :brink(..)) }
-  claim if result and old @phase is :tirade(outburst) { @phase == :reckoning(outburst) }
-  claim if result and @phase is :reckoning(outburst) { old @phase == :tirade(outburst) }
+  claim if result and old @phase is :tirade(outburst) {
+    @phase is :reckoning(answered, _) and answered == outburst
+  }
+
+  claim if result and @phase is :reckoning(outburst, _) { old @phase == :tirade(outburst) }
 
   // Goodwill changes by just what's due, and only for the person that it's due to.
   claim if result {
@@ -192,7 +197,7 @@ pub fn Game.play(edit self, move: Move) -> Bool {
       @phase = :tirade(@ledger.burst(subject, listener, @day))
     (:tirade(outburst), :carry_on) => @hear_answer(outburst)
     (:evening, :confide(id)) => return @confide(id)
-    (:spoke(_) | :swallowed(_) | :kindness(_) | :reckoning(_), :carry_on) => @move_on()
+    (:spoke(_) | :swallowed(_) | :kindness(_) | :reckoning(..), :carry_on) => @move_on()
     (:evening | :confided(..), :carry_on) => @move_on()
     else => return false
   }
@@ -202,7 +207,7 @@ pub fn Game.play(edit self, move: Move) -> Bool {
 
 fn Game.earn(edit self, person: Person, goodwill: Int) {
   // These are the cards that show a change in goodwill.
-  proved require @phase is :spoke(_) | :reckoning(_) | :confided(..)
+  proved require @phase is :spoke(_) | :reckoning(..) | :confided(..)
     or (@phase is :kindness(_) and goodwill >= 0)
 
   @standings.get_or_insert(person, starting_goodwill) += goodwill
@@ -224,7 +229,9 @@ fn Game.begin_scene(edit self, position: Size) {
   }
 
   @position = position
-  if copy @phase is :kindness(kindness) { @earn(kindness.friend, kindness_goodwill) }
+  if copy @phase is :kindness(kindness) and not @memory.is_hurt(kindness.friend) {
+    @earn(kindness.friend, kindness_goodwill)
+  }
 }
 
 fn Game.speak(edit self, slight: Slight) {
@@ -245,7 +252,9 @@ fn Game.swallow(edit self, slight: Slight) {
 fn Game.hear_answer(edit self, outburst: Outburst) {
   proved require @phase == :tirade(outburst)
 
-  @phase = :reckoning(outburst)
+  reaction = @memory.reaction_to_outburst(outburst)
+  @memory.react(outburst.listener, reaction)
+  @phase = :reckoning(outburst, reaction)
   @earn(outburst.listener, outburst.goodwill())
 }
 
@@ -278,7 +287,7 @@ fn Game.move_on(edit self) {
     @phase = :dismissed(person)
   } else if @scene() is some(scene) {
     // An outburst ruins a kindness, but a slight that it interrupted still needs its answer.
-    is_unanswered = @phase is :reckoning(_) and scene is :slight(_)
+    is_unanswered = @phase is :reckoning(..) and scene is :slight(_)
     @begin_scene(if is_unanswered { @position } else { @position + 1 })
   } else if @day.next() is some(tomorrow) {
     (@day, @position, @phase) = (tomorrow, 0, :morning)

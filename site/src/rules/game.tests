@@ -98,3 +98,11 @@ test "the week is survived after Sunday evening" {
   play(edit game, [:carry_on])
   expect game.phase == :survived and not game.play(:carry_on)
 }
+
+test "a verdict below zero hurts its listener, whose kindnesses then earn nothing" {
+  var game = overfilled([kindness(:pim, :credit), kindness(:pim, :hours), kindness(:mimi, :hours)])
+  play(edit game, List.filled(5, Move.carry_on))
+  expect game.phase == :evening and game.memory.wounds(:pim) == [:outburst(:credit, :monday)]
+  expect Person.all.map(person => game.goodwill(person)) == [5, 5, 6, 2]
+  expect Person.all.filter(person => game.memory.is_hurt(person)) == [:pim]
+}

@@ -45,7 +45,8 @@ pub spec fn goodwill_due(game: Game, move: Move, next: Phase, person: Person) ->
   match (game.phase, move, next) {
     (:choosing(slight), :speak, _) if slight.culprit == person => -slight.barb
     (:tirade(outburst), _, _) if outburst.listener == person => outburst.goodwill()
-    (_, _, :kindness(kindness)) if kindness.friend == person => 1
+    (_, _, :kindness(kindness)) if kindness.friend == person and not game.memory.is_hurt(person) =>
+      1
     (_, _, :confided(slight, :particular)) if slight.culprit == person => 1
     (_, _, :confided(slight, :sweeping)) if slight.culprit == person => -1
     else => 0
@@ -69,7 +70,7 @@ pub spec fn is_on_script(game: Game) -> Bool {
     :choosing(slight) | :spoke(slight) | :swallowed(slight) => game.scene() == :slight(slight)
     :kindness(kindness) => game.scene() == :kindness(kindness)
     :brink(listener, subject) => can_burst_at(game, listener, subject)
-    :tirade(outburst) | :reckoning(outburst) => can_burst_at(
+    :tirade(outburst) | :reckoning(outburst, _) => can_burst_at(
       game, outburst.listener, outburst.subject,
     ) and game.ledger.filling(outburst.subject) == 0
     :evening | :confided(..) | :survived => game.scene() is none
@@ -93,7 +94,7 @@ pub spec fn is_next(before: Game, move: Move, after: Game) -> Bool {
     (:choosing(slight), :speak, _) => stays and after.phase == :spoke(slight)
     (:choosing(slight), :swallow, _) => stays and after.phase == :swallowed(slight)
     (:brink(..) | :tirade(_), _, _) | (:evening, :confide(_), _) => stays
-    (:reckoning(_), _, some(:slight(slight))) => stays and after.phase == :choosing(slight)
+    (:reckoning(..), _, some(:slight(slight))) => stays and after.phase == :choosing(slight)
     (:morning, _, _) => stays and is_opening(after)
     (_, _, some(_)) => advances and is_opening(after)
     (_, _, none) if before.day == :sunday => stays and after.phase == :survived

@@ -29,7 +29,7 @@ pub proof fn quiet_word_brings_its_price(game: Game, id: Int) {
 
   spec listener = game.ledger.remarks[id].slight.culprit
   claim if quiet_word_price(game, id) returns price and heard_out(game, id) returns heard {
-    heard.phase is :confided(..) | :reckoning(_) and every person: Person {
+    heard.phase is :confided(..) | :reckoning(..) and every person: Person {
       heard.goodwill(person)
         == game.goodwill(person) + (if person == listener { price.goodwill } else { 0 })
     }
