@@ -22,8 +22,8 @@ view Page() {
     if key.repeat { return }
     move = @listener.press(key, commands) else return
 
-    // One tap too many shouldn't throw away the evening's quiet word.
-    if state.current.phase == :evening and not state.current.ledger.held().is_empty() { return }
+    // One tap too many shouldn't throw away the evening's quiet word or apology.
+    if state.current.conversations() > 0 { return }
     state.play(move)
   }
 

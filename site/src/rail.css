@@ -56,7 +56,7 @@ i { font-style: normal; color: var(--raspberry) }
 
 @media (max-width: 40rem) {
   .rail { padding-inline: 0.5rem; font-size: 0.72rem }
-  ol { padding-inline: 0 }
+  ol { padding-inline: 0 0.4rem }
   ol::before { padding: 0; font-size: 0.65rem; writing-mode: vertical-rl }
   .standing { flex: auto; gap: 0.25rem; padding-right: 0 }
   .standing b { font-size: 0.875rem }

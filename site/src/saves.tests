@@ -2,7 +2,7 @@
 import json
 import random
 import ./rules/game { Game, Move, Phase }
-import ./rules/kitchen { Day }
+import ./rules/kitchen { Day, Person }
 import ./script/deal { deal }
 
 fn save_text(week: Int, moves: List<Move>) -> Text {
@@ -29,6 +29,19 @@ pub fn save_on_evening(week: Int, day: Day, said: [Str]) -> Text {
   save_when(week, said, game => game.day == day and game.phase == :evening)
 }
 
+// The moves that a card offers, apart from carrying on.
+pub fn choices(game: Game) -> List<Move> {
+  match game.phase {
+    :choosing(_) => [:speak, :swallow]
+    :evening => {
+      held = game.ledger.remarks.filter(remark => remark.fate == :held)
+      hurt = Person.all.filter(person => game.memory.is_hurt(person))
+      held.map(remark => Move.confide(remark.id)) + hurt.map(person => Move.apologize(person))
+    }
+    else => []
+  }
+}
+
 table card(phase: Phase) -> Str {
   :morning       => "morning"
   :choosing(_)   => "choosing"
@@ -40,6 +53,7 @@ table card(phase: Phase) -> Str {
   :reckoning(..) => "reckoning"
   :evening       => "evening"
   :confided(..)  => "confided"
+  :apologized(_) => "apologized"
   :dismissed(_)  => "dismissed"
   :survived      => "survived"
 }
@@ -53,8 +67,8 @@ pub fn save_at_each_card() -> List<Text> {
       var move = Move.carry_on
       if game.phase is :choosing(_) {
         move = if rng.chance(0.9) { :swallow } else { :speak }
-      } else if game.phase == :evening and rng.choice(game.ledger.held()) is some(remark) {
-        if rng.chance(0.5) { move = :confide(remark.id) }
+      } else if rng.choice(choices(game)) is some(conversation) {
+        if rng.chance(0.5) { move = conversation }
       }
 
       expect game.play(move)
@@ -65,6 +79,6 @@ pub fn save_at_each_card() -> List<Text> {
     }
   }
 
-  expect fullest.size == 12
+  expect fullest.size == 13
   fullest.values().map(best => best.1)
 }

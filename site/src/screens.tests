@@ -2,11 +2,13 @@
 // proofs are about the game, and can't say that the page shows it truly.
 import random
 import test_tabs { BrowserTab, css }
-import ./playing { open_save }
+import ./playing { open_save, stances }
 import ./rules/game { Game, Move }
 import ./rules/kitchen { Person, Subject }
 import ./rules/lump { Fate }
+import ./saves { choices }
 import ./script/deal { deal }
+import ./speech/amends { pardon, plea }
 import ./speech/prose { capitalized, signed, units }
 import ./speech/reply { points }
 import ./speech/tirade { compose }
@@ -27,6 +29,7 @@ fn button(game: Game, move: Move) -> Text {
     :speak => css(".say")
     :swallow => css(".swallow")
     :confide(id) => css(".topic", showing: capitalized(game.ledger.remarks[id].slight.words.matter))
+    :apologize(person) => css(".apology", showing: person.label)
   }
 }
 
@@ -52,22 +55,19 @@ fn offer(game: Game, move: Move) -> Text {
       price = "Lets {units(-piped)} out of {slight.gripe.subject.label}, {change(game, next, slight.culprit)} ♥"
       "{capitalized(slight.words.matter)} {price}{warning}"
     }
+    (:apologize(person), _) =>
+      "Apologize to {person.label} Ends the hurt, {change(game, next, person)} ♥"
     else => panic("that move isn't a choice")
   }
 }
 
-fn choices(game: Game) -> List<Move> {
-  match game.phase {
-    :choosing(_) => [:speak, :swallow]
-    :evening => game.ledger.remarks
-      .filter(remark => remark.fate == :held)
-      .map(remark => Move.confide(remark.id))
-    else => []
-  }
+fn stance(game: Game, person: Person) -> Text {
+  if game.memory.is_hurt(person) { "Hurt" } else { "" }
 }
 
 fn check_figures(tab: BrowserTab, game: Game) {
   expect tab.texts(css(".goodwill")) == Person.all.map(person => "{max(game.goodwill(person), 0)}")
+  expect stances(tab) == Person.all.map(person => stance(game, person))
   expect tab.texts(css(".amount"))
     == Subject.all.map(subject => "{game.ledger.filling(subject)} of 8")
   for subject in Subject.all {
@@ -115,6 +115,10 @@ fn check_card(tab: BrowserTab, before: Game, game: Game) {
         css(".story"),
         "let {units(slight.units)} out of the {slight.gripe.subject.label}",
       )
+    }
+    :apologized(apology) => {
+      expect tab.texts(css(".line.own q")) == [plea(apology)]
+      expect lines == ["{apology.person.label} {pardon(apology.person)}"]
     }
     :dismissed(person) => {
       expect tab.texts(css(".story h2")) == ["Let go on a {game.day.label}"]
@@ -182,10 +186,10 @@ fn play_week(week: Int) -> Text {
 // Between them, these weeks reach every ending, and burst every éclair.
 const endings: List<(Int, Text)> = [
   (4, "Light as choux"),
-  (18, "Holding together"),
-  (2, "The perfect employee"),
-  (85, "The perfect employee"),
-  (3, "Let go on a Thursday"),
+  (28, "Holding together"),
+  (10, "The perfect employee"),
+  (18, "The perfect employee"),
+  (5, "Let go on a Thursday"),
 ]
 
 test "every screen of a week agrees with the game" with test_tabs {

@@ -7,12 +7,12 @@ import ./drawing/splatter { Splatter }
 import ./rules/game { Game, Phase }
 import ./rules/kitchen { Person, Subject }
 
-// An evening with more topics than this needs a wider card.
+// An evening with more topics than this, counting apologies, needs a wider card.
 const most_topics_in_narrow_card = 6
 
 pub view Stage(game: Game, children: view()) {
   own = own_mood(game.phase)
-  topics = if game.phase == :evening { game.ledger.held().size } else { 0 }
+  topics = game.conversations()
 
   <div class="stage" class.evening={topics > 0} class.busy={topics > most_topics_in_narrow_card}>
     <div class="wing">
@@ -48,18 +48,18 @@ fn topic(phase: Phase) -> Subject? {
     :kindness(kindness) => kindness.subject
     :brink(_, subject) => subject
     :tirade(outburst) | :reckoning(outburst, _) => outburst.subject
-    :morning | :evening | :dismissed(_) | :survived => none
+    :morning | :evening | :apologized(_) | :dismissed(_) | :survived => none
   }
 }
 
 table own_mood(phase: Phase) -> Mood {
-  :morning or :evening                       => :calm
-  :choosing(_)                               => :cross
-  :spoke(_)                                  => :smug
-  :swallowed(_) or :brink(..)                => :gulping
-  :tirade(_)                                 => :shouting
-  :reckoning(..) or :dismissed(_)            => :sheepish
-  :kindness(_) or :confided(..) or :survived => :warm
+  :morning or :evening                              => :calm
+  :choosing(_)                                      => :cross
+  :spoke(_)                                         => :smug
+  :swallowed(_) or :brink(..)                       => :gulping
+  :tirade(_)                                        => :shouting
+  :reckoning(..) or :apologized(_) or :dismissed(_) => :sheepish
+  :kindness(_) or :confided(..) or :survived        => :warm
 }
 
 fn visitor(phase: Phase) -> (Person, Mood)? {
@@ -74,6 +74,7 @@ fn visitor(phase: Phase) -> (Person, Mood)? {
       (outburst.listener, if outburst.goodwill() < 0 { :cross } else { :sheepish })
     :evening => none
     :confided(slight, _) => (slight.culprit, :sheepish)
+    :apologized(apology) => (apology.person, :warm)
     :dismissed(person) => (person, :cross)
     :survived => (:odile, :warm)
   }

@@ -19,16 +19,17 @@ div.topics {
 .confidant { display: flex; align-items: center; gap: 0.6rem }
 .confidant > div { flex: 1; display: flex; flex-wrap: wrap; gap: 0.45rem }
 
-.confidant .topic {
+.confidant .choice {
   gap: 0;
-  padding: 0.25rem 0.45rem 0.25rem 0.95rem;
+  padding: 0.25rem 0.45rem;
   line-height: 1.2;
-  background-image: linear-gradient(to right, var(--glaze) 0.55rem, #0000 0);
   border-radius: 0.6rem;
 }
 
-.confidant .topic b { font-size: 1rem }
-.confidant .topic small { font-size: 0.75rem }
+.confidant .topic { padding-left: 0.95rem; background-image: linear-gradient(to right, var(--glaze) 0.55rem, #0000 0) }
+.confidant .apology:not(:hover) { background-color: #e2f1dc }
+.confidant .choice b { font-size: 1rem }
+.confidant .choice small { font-size: 0.75rem }
 .price { white-space: nowrap }
 .caption { width: 3.6rem }
 
@@ -40,5 +41,5 @@ div.topics {
   .confidant { flex-wrap: wrap; gap: 0.3rem 0.5rem }
   .confidant :global(.portrait) { width: 1.8rem }
   .confidant > div { flex: 100% }
-  .confidant .topic { flex: 1 1 45% }
+  .confidant .choice { flex: 1 1 45% }
 }

@@ -1,9 +1,11 @@
 // Closing time, when there's room for one small honest conversation.
 import ../drawing/people { Portrait }
-import ../rules/game { Game, quiet_word_goodwill }
+import ../rules/game { Game, apology_goodwill, quiet_word_goodwill }
 import ../rules/kitchen { Person, Slight }
 import ../rules/lump { Hardness, Remark }
+import ../rules/memory { Apology }
 import ../rules/price { quiet_word_price }
+import ../speech/amends
 import ../speech/prose { capitalized, signed, units }
 import ./parts { CarryOn, Change, Line, MoveButton, OwnLine }
 
@@ -12,28 +14,38 @@ pub view Evening(game: Game) {
 
   <header>
     <h2>"Closing time"</h2>
-    <p class="setting">
-      if held.is_empty() {
-        "There’s nothing on your chest but flour."
-      } else {
-        "There’s time for one quiet word, with one person, about one thing."
-      }
-    </p>
+    <p class="setting">{prospect(held.size, game.memory.hurt_people().size)}</p>
   </header>
   <div class="topics">
-    for person in Person.all if held.any(remark => remark.slight.culprit == person) {
+    for person in Person.all {
+      topics = held.filter(remark => remark.slight.culprit == person)
+      if topics.is_empty() and not game.memory.is_hurt(person) { continue }
+
       <div class="confidant" role="group" aria-label="A word with {person.label}">
         <Portrait person={person} mood={:calm}/>
         <span class="caption {person.name}">{person.label}</span>
         <div>
-          for remark in held if remark.slight.culprit == person {
-            <Topic game={game} remark={remark}/>
-          }
+          if game.memory.is_hurt(person) { <Apologize person={person}/> }
+          for remark in topics { <Topic game={game} remark={remark}/> }
         </div>
       </div>
     }
   </div>
   <footer><MoveButton move={:carry_on} class="carry-on">"Just go home"</MoveButton></footer>
+}
+
+table prospect(topics: Size, hurt_people: Size) -> Str {
+  0 | 0 => "There’s nothing on your chest but flour."
+  0 | _ => "There’s time for one apology."
+  _ | 0 => "There’s time for one quiet word, with one person, about one thing."
+  _ | _ => "There’s time for one quiet word, or one apology."
+}
+
+view Apologize(person: Person) {
+  <MoveButton move={:apologize(person)} class="choice apology">
+    <b>"Apologize to {person.label}"</b>
+    <small>"Ends the hurt, " <span class="price">"{signed(apology_goodwill)} ♥"</span></small>
+  </MoveButton>
 }
 
 view Topic(game: Game, remark: Remark) {
@@ -68,6 +80,16 @@ pub view Confided(slight: Slight, hardness: Hardness) {
   </p>
   <footer>
     <Change person={slight.culprit} goodwill={quiet_word_goodwill(hardness)}/>
+    <CarryOn label="Go home"/>
+  </footer>
+}
+
+pub view Apologized(apology: Apology) {
+  <OwnLine text={amends.plea(apology)}/>
+  <Line speaker={apology.person} text={amends.pardon(apology.person)}/>
+  <p class="remembered">"{apology.person.label} has forgiven you."</p>
+  <footer>
+    <Change person={apology.person} goodwill={apology_goodwill}/>
     <CarryOn label="Go home"/>
   </footer>
 }

@@ -1,5 +1,5 @@
 import test_tabs { css }
-import ../playing { answer, carry_on, open_save, speak, start, swallow, work_day }
+import ../playing { answer, carry_on, open_save, speak, stances, start, swallow, work_day }
 import ../rules/kitchen { Subject }
 import ../saves { save_on_evening }
 
@@ -122,8 +122,8 @@ fn check_busy_evening(save: Str, topics: Int) {
   labels = tab.bounding_boxes(css(".place h2, .amount"))
   expect labels.size == 8 and labels.all(box => box.y >= 0.0 and box.y + box.height <= 800.0)
 
-  buttons = tab.texts(css(".topic")).map(text => css(".topic", text: text))
-  expect buttons.size == topics
+  expect tab.count(css(".topic")) == topics
+  buttons = tab.texts(css(".choice")).map(text => css(".choice", text: text))
   for button in buttons {
     tab.press("tab")
     expect tab.is_focused(button)
@@ -133,7 +133,7 @@ fn check_busy_evening(save: Str, topics: Int) {
   // The pointer can't hover over a button that's covered or cut off.
   for button in buttons { tab.hover(button) }
   expect tab.bounding_boxes(css(".place h2, .amount")) == labels
-  tab.click(buttons[topics - 1])
+  tab.click(buttons[buttons.size - 1])
   expect tab.count(css(".topic")) == 0
 }
 
@@ -155,4 +155,47 @@ test "so does the busiest evening that's known" {
     "the birthday dinner", "the work experience", "the good whisk",
   ]
   check_busy_evening(save_on_evening(151_393, :sunday, said), 20)
+}
+
+test "so does one with apologies too" {
+  set_time_limit(120s)
+  check_busy_evening(save_on_evening(257, :sunday, []), 17)
+}
+
+test "an apology ends the hurt, lets nothing out, and takes the evening" {
+  tab = open_save(save_on_evening(1, :monday, []))
+  expect tab.texts(css(".topic b")) == ["The name badge"]
+  expect tab.texts(css(".apology")) == ["Apologize to Pim Ends the hurt, +1 ♥"]
+
+  tab.click(css(".apology"))
+  expect tab.texts(css(".own q")) == ["Pim, I’m sorry for Monday’s outburst about Credit."]
+  expect tab.texts(css(".goodwill")) == ["5", "5", "5", "3"] and stances(tab) == ["", "", "", ""]
+  expect tab.texts(css(".respect .amount")) == ["2 of 8"]
+  screen = tab.screen()
+  tab.reload()
+  expect tab.screen() == screen
+  carry_on(tab)
+  expect tab.texts(css(".story h2")) == ["Tuesday"]
+}
+
+test "one apology covers two outbursts, in order, and bursts nothing" {
+  tab = open_save(save_on_evening(257, :sunday, []))
+  expect tab.texts(css(".apology b")) == ["Apologize to Bastien", "Apologize to Pim"]
+  tab.click(css(".apology", showing: "Bastien"))
+  expect tab.texts(css(".own q")) == [
+    "Bastien, I’m sorry for Wednesday’s outburst about Bench and for Thursday’s outburst about Respect.",
+  ]
+  expect tab.texts(css(".goodwill"))[1] == "3"
+    and stances(tab)[1] == ""
+    and stances(tab)[3] == "Hurt"
+  carry_on(tab)
+  expect tab.texts(css(".bench .amount")) == ["11 of 8"]
+  expect tab.texts(css(".story h2")) == ["The perfect employee"]
+}
+
+test "an apology is offered when there are no topics, and the arrow key can't skip it" {
+  tab = open_save(save_on_evening(1, :monday, ["the name badge"]))
+  tab.press("right")
+  expect tab.is_visible("There’s time for one apology.")
+  expect tab.texts(css(".choice b")) == ["Apologize to Pim"]
 }

@@ -4,14 +4,15 @@ import ./kitchen { Day, Person, Slight, Subject }
 import ./laws
 import ./ledger { Ledger }
 import ./lump { Hardness, Remark }
-import ./memory { Memory, Reaction }
+import ./memory { Apology, Memory, Reaction }
 import ./outburst { Outburst }
 import ./week { Kindness, Scene, Week }
 
 pub const starting_goodwill = 5
 pub const kindness_goodwill = 1
+pub const apology_goodwill = 1
 
-pub type Move = carry_on | speak | swallow | confide(id: Int)
+pub type Move = carry_on | speak | swallow | confide(id: Int) | apologize(Person)
 pub Move is Json
 
 pub type Phase =
@@ -26,6 +27,7 @@ pub type Phase =
   | reckoning(outburst: Outburst, reaction: Reaction)
   | evening
   | confided(slight: Slight, hardness: Hardness)
+  | apologized(Apology)
   | dismissed(Person)
   | survived
 
@@ -87,6 +89,11 @@ pub fn Game.goodwill(self, person: Person) -> Int { @standings.get(person) else 
 
 // Somebody who has no goodwill left, which ends the apprenticeship.
 pub fn Game.enemy(self) -> Person? { Person.all.first_where(person => @goodwill(person) <= 0) }
+
+// How many quiet words and apologies there are to choose from now.
+pub fn Game.conversations(self) -> Int {
+  if @phase == :evening { @ledger.held().size + @memory.hurt_people().size } else { 0 }
+}
 
 pub fn Game.is_over(self) -> Bool { @phase is :dismissed(_) | :survived }
 
@@ -197,8 +204,9 @@ pub fn Game.play(edit self, move: Move) -> Bool {
       @phase = :tirade(@ledger.burst(subject, listener, @day))
     (:tirade(outburst), :carry_on) => @hear_answer(outburst)
     (:evening, :confide(id)) => return @confide(id)
+    (:evening, :apologize(person)) => return @apologize(person)
     (:spoke(_) | :swallowed(_) | :kindness(_) | :reckoning(..), :carry_on) => @move_on()
-    (:evening | :confided(..), :carry_on) => @move_on()
+    (:evening | :confided(..) | :apologized(_), :carry_on) => @move_on()
     else => return false
   }
 
@@ -208,7 +216,7 @@ pub fn Game.play(edit self, move: Move) -> Bool {
 fn Game.earn(edit self, person: Person, goodwill: Int) {
   // These are the cards that show a change in goodwill.
   proved require @phase is :spoke(_) | :reckoning(..) | :confided(..)
-    or (@phase is :kindness(_) and goodwill >= 0)
+    or (@phase is :kindness(_) | :apologized(_) and goodwill >= 0)
 
   @standings.get_or_insert(person, starting_goodwill) += goodwill
 }
@@ -279,6 +287,15 @@ fn Game.confide(edit self, id: Int) -> Bool {
   hardness = lump.hardness(@day)
   @phase = :confided(slight, hardness)
   @earn(slight.culprit, quiet_word_goodwill(hardness))
+  true
+}
+
+fn Game.apologize(edit self, person: Person) -> Bool {
+  proved require @phase == :evening
+
+  if not @memory.is_hurt(person) { return false }
+  @phase = :apologized(@memory.apologize(person, @day))
+  @earn(person, apology_goodwill)
   true
 }
 

@@ -106,3 +106,20 @@ test "a verdict below zero hurts its listener, whose kindnesses then earn nothin
   expect Person.all.map(person => game.goodwill(person)) == [5, 5, 6, 2]
   expect Person.all.filter(person => game.memory.is_hurt(person)) == [:pim]
 }
+
+test "an apology is for the evening, to somebody who's hurt, instead of a quiet word" {
+  var game = overfilled([kindness(:pim, :credit), :slight(theft)])
+  play(edit game, [:carry_on, :carry_on, :carry_on, :swallow])
+  expect not game.play(:apologize(:pim))
+  play(edit game, [:carry_on])
+  expect not game.play(:apologize(:mimi))
+
+  var confiding = copy game
+  play(edit confiding, [:confide(3)])
+  expect not confiding.play(:apologize(:pim))
+
+  play(edit game, [:apologize(:pim)])
+  expect not game.play(:confide(3))
+  play(edit game, [:carry_on, :carry_on])
+  expect game.phase == :evening and not game.play(:apologize(:pim))
+}

@@ -1,4 +1,5 @@
 // The people in the kitchen, and the things that there are to resent them for.
+import json { Json }
 
 pub table Person | label: Str | job: Str {
   odile          | "Odile"    | "the chef"
@@ -6,6 +7,8 @@ pub table Person | label: Str | job: Str {
   mimi           | "Mimi"     | "front of house"
   pim            | "Pim"      | "the dishwasher"
 }
+
+pub Person is Json
 
 pub table Day | label: Str {
   monday      | "Monday"

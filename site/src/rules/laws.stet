@@ -6,12 +6,13 @@ import ./kitchen { Day, Person, Subject }
 import ./lump { Fate, Hardness, Lump, Remark }
 import ./outburst { Outburst }
 
-// A retort can always go either way, and any held remark can be raised on any evening. Until the
-// week is over, there's always a move to make.
+// A retort can always go either way. On any evening, any held remark can be raised, or any hurt
+// person apologized to. Until the week is over, there's always a move to make.
 pub spec fn is_allowed(game: Game, move: Move) -> Bool {
   match move {
     :speak | :swallow => game.phase is :choosing(_)
     :confide(id) => game.phase == :evening and game.ledger.remarks.get(id)?.fate == :held
+    :apologize(person) => game.phase == :evening and game.memory.is_hurt(person)
     :carry_on => game.phase is not :choosing(_) | :dismissed(_) | :survived
   }
 }
@@ -49,6 +50,7 @@ pub spec fn goodwill_due(game: Game, move: Move, next: Phase, person: Person) ->
       1
     (_, _, :confided(slight, :particular)) if slight.culprit == person => 1
     (_, _, :confided(slight, :sweeping)) if slight.culprit == person => -1
+    (_, :apologize(offended), _) if offended == person => 1
     else => 0
   }
 }
@@ -73,7 +75,7 @@ pub spec fn is_on_script(game: Game) -> Bool {
     :tirade(outburst) | :reckoning(outburst, _) => can_burst_at(
       game, outburst.listener, outburst.subject,
     ) and game.ledger.filling(outburst.subject) == 0
-    :evening | :confided(..) | :survived => game.scene() is none
+    :evening | :confided(..) | :apologized(_) | :survived => game.scene() is none
     :dismissed(_) => true
   }
 }
@@ -86,14 +88,15 @@ spec fn can_burst_at(game: Game, listener: Person, subject: Subject) -> Bool {
   }
 }
 
-// The order of the week. No scene or day is skipped or repeated, and an evening has one quiet word.
+// The order of the week. No scene or day is skipped or repeated, and an evening has one quiet word
+// or one apology.
 pub spec fn is_next(before: Game, move: Move, after: Game) -> Bool {
   stays = after.day == before.day and after.position == before.position
   advances = after.day == before.day and after.position == before.position + 1
   match (before.phase, move, before.scene()) {
     (:choosing(slight), :speak, _) => stays and after.phase == :spoke(slight)
     (:choosing(slight), :swallow, _) => stays and after.phase == :swallowed(slight)
-    (:brink(..) | :tirade(_), _, _) | (:evening, :confide(_), _) => stays
+    (:brink(..) | :tirade(_), _, _) | (:evening, :confide(_) | :apologize(_), _) => stays
     (:reckoning(..), _, some(:slight(slight))) => stays and after.phase == :choosing(slight)
     (:morning, _, _) => stays and is_opening(after)
     (_, _, some(_)) => advances and is_opening(after)
