@@ -63,4 +63,7 @@ pub data Words {
   comeback: Text,
   // The culprit's answer to a quiet word.
   apology: Text,
+  // These take the place of the setting and the line, if a promise stops the slight.
+  close_call: Text,
+  second_thought: Text,
 }

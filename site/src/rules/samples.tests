@@ -12,6 +12,8 @@ pub fn slight(culprit: Person, gripe: Gripe, units: Units, name: Str = "thing") 
     retort: "Not the {name}.",
     comeback: "",
     apology: "",
+    close_call: "",
+    second_thought: "",
   }
 
   Slight { culprit, gripe, units, barb: 2, words }

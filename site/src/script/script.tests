@@ -19,3 +19,14 @@ test "a deed can be shouted at anybody, on any day" {
     expect not Day.all.any(day => slight.words.deed.contains(day.label))
   }
 }
+
+test "each slight has words of its own for when it's stopped" {
+  var heard = Set<Text>()
+  for slight in slights {
+    words = slight.words
+    for text in [words.setting, words.line, words.close_call, words.second_thought] {
+      expect not text.is_blank() and not heard.has(text)
+      heard.add(text)
+    }
+  }
+}
