@@ -28,7 +28,7 @@ test "the player is warned before overfilling an éclair, and told what merged" 
 
 test "there's no warning about an éclair that will be exactly full" {
   tab = start()
-  answer(tab, "!.!.!....!.")
+  answer(tab, "!.!!....!")
   carry_on(tab)
   expect tab.texts(css(".swallow small")) == ["2 units into Hours"]
   tab.click(css(".swallow"))

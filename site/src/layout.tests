@@ -1,6 +1,6 @@
 import test_tabs { css, open_tab }
-import ./playing { save_key }
-import ./saves { save_at_each_card }
+import ./playing { open_save, save_key }
+import ./saves { save_at_each_card, save_on_evening }
 
 // The page clips whatever runs off its side, so each box of words has to be asked.
 const boxes: List<Text> = [
@@ -26,4 +26,15 @@ test "no words spill out of their box, on any card at any width" with test_tabs 
   }
 
   expect spills == Set<Text>()
+}
+
+test "four promises fit beside the tickets, and on a phone" with test_tabs {
+  said = ["the name badge", "the butter order", "the royal “we”", "the dry towel"]
+  tab = open_save(save_on_evening(1, :tuesday, said))
+  tab.set_reduced_motion(true)
+  tab.resize(1280, 800)
+  expect tab.count(css(".stance.promise")) == 4
+  expect tab.bounding_box(css(".rail ul")).y == tab.bounding_box(css(".rail ol")).y
+  tab.resize(320, 568)
+  expect not tab.overflows_horizontally(css(".standing"))
 }

@@ -14,10 +14,11 @@ test "the notebook starts empty" {
 test "it traces each of the week's retorts to its fate" {
   tab = survive_week()
   tab.click("Notebook")
-  expect tab.texts(css(".transcript h3")) == ["To Bastien, on Thursday", "To Pim, on Sunday"]
+  expect tab.texts(css(".transcript h3")) == ["To Odile, on Thursday", "To Mimi, on Saturday"]
   fates = tab.texts(css("tbody td:last-child"))
-  expect fates.size == 28 and fates[27] == "Still inside"
-  expect fates[1..5] == ["Said at once", "Let out quietly", "Burst at Bastien", "Burst at Pim"]
+  expect fates.size == 23 and fates[22] == "Still inside"
+  expect fates[1..6]
+    == ["Burst at Mimi", "Let out quietly", "Said at once", "Said at once", "Burst at Odile"]
   expect tab.texts(css("tbody td"))[..5]
     == ["Monday", "Bastien", "It came to you on a tray. I was carrying it.", "Credit", "3"]
 }

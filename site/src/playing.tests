@@ -52,16 +52,16 @@ pub fn speak(tab: BrowserTab, times: Int = 1) {
   }
 }
 
-// For each day, the retorts that are said (!) and swallowed (.), and then the evening's topic. This
-// aims an outburst at Bastien on Thursday, and Pim sets off another on Sunday.
+// For each day, the retorts that are said (!) and swallowed (.), and then the evening's choice.
+// This has outbursts at Odile on Thursday and at Mimi on Saturday, and promises stop five slights.
 const plan: List<(Text, Text)> = [
-  ("!!..", "The butter order"),
-  (".!..", "The dry towel"),
-  ("..!!", "The egg lecture"),
-  ("!!.!", "The royal “we”"),
-  ("..!.", "The wedding tower"),
-  ("..!!", "The birthday dinner"),
-  ("..!.", "The new menu"),
+  ("...!", "The lemon tart"),
+  ("!..", "The egg lecture"),
+  (".!.", "The butter order"),
+  ("..!!", "The new menu"),
+  ("!!.", "Apologize to Mimi"),
+  ("..", "Apologize to Pim"),
+  ("!.!.", "The real job"),
 ]
 
 // Says (!) or swallows (.) the next few retorts, and passes through whatever comes between them.
@@ -74,8 +74,8 @@ pub fn answer(tab: BrowserTab, choices: Str) {
 
 pub fn work_day(tab: BrowserTab, choices: Str, topic: Str) {
   answer(tab, choices)
-  while tab.count(css(".topic")) == 0 { carry_on(tab) }
-  tab.click(css(".topic", showing: topic))
+  while tab.count(css(".topics .choice")) == 0 { carry_on(tab) }
+  tab.click(css(".topics .choice", showing: topic))
 }
 
 pub fn survive_week() -> BrowserTab {

@@ -12,6 +12,7 @@
 ol, ul { display: flex; align-items: start; gap: 0.5rem; margin: 0; padding: 0; list-style: none }
 ol { padding-inline: 0.6rem; border-top: 5px solid var(--ink); border-radius: 3px }
 ol::before { content: attr(aria-label); padding-top: 0.3rem; font: italic 700 1rem var(--font-sans) }
+ul { flex: 1; align-items: stretch; justify-content: end }
 li { margin: 0 }
 b { display: block }
 i { font-style: normal; color: var(--raspberry) }
@@ -33,9 +34,11 @@ i { font-style: normal; color: var(--raspberry) }
 .done { opacity: 0.5; text-decoration: line-through }
 
 .standing {
-  display: flex;
+  display: grid;
+  grid-template-columns: auto 1fr;
+  align-content: center;
   align-items: center;
-  gap: 0.4rem;
+  gap: 0 0.4rem;
   min-width: 6.6rem;
   padding: 0.15rem 0.8rem 0.15rem 0.15rem;
   background: var(--paper);
@@ -44,7 +47,8 @@ i { font-style: normal; color: var(--raspberry) }
 }
 
 .standing b { font-size: 1.05rem; white-space: nowrap; animation: beat 0.6s }
-.stance { display: block; font-size: 0.72rem; font-weight: 700; line-height: 1.1 }
+.standing:has(.stance) :global(.portrait) { grid-row: span 2 }
+.stance { font-size: 0.6875rem; font-weight: 700; line-height: 1 }
 .low { color: var(--raspberry); background: #ffe1e1 }
 
 @keyframes beat { 35% { scale: 1.45 } }
@@ -58,7 +62,11 @@ i { font-style: normal; color: var(--raspberry) }
   .rail { padding-inline: 0.5rem; font-size: 0.72rem }
   ol { padding-inline: 0 0.4rem }
   ol::before { padding: 0; font-size: 0.65rem; writing-mode: vertical-rl }
-  .standing { flex: auto; gap: 0.25rem; padding-right: 0 }
+  .standing { flex: auto; gap: 0 0.25rem; padding-right: 0; border-radius: 1rem }
   .standing b { font-size: 0.875rem }
   .standing :global(.portrait) { width: min(2rem, 8vw) }
+
+  /* Here the words go under the portrait, and wrap so that they can't widen it. */
+  .standing:has(.stance) :global(.portrait) { grid-row: auto }
+  .stance { grid-column: span 2; contain: inline-size; padding-block: 0.15rem; text-align: center }
 }

@@ -52,8 +52,11 @@ view Standing(person: Person, goodwill: Int, memory: Memory) {
       <b key={goodwill}>
         <i aria-hidden="true">"♥ "</i><span class="goodwill">"{max(goodwill, 0)}"</span>
       </b>
-      if memory.is_hurt(person) { <small class="stance hurt">"Hurt"</small> }
     </span>
+    if memory.is_hurt(person) { <small class="stance hurt">"Hurt"</small> }
+    if memory.promise(person) is some(subject) {
+      <small class="stance promise">"Promise: {subject.label}"</small>
+    }
   </li>
 }
 

@@ -9,12 +9,19 @@ fn save_text(week: Int, moves: List<Move>) -> Text {
   "\{\"rules\":2,\"week\":{week},\"moves\":{json.encode(moves)}}"
 }
 
-// The save at some point of a week, after always going home, and saying only the retorts in `said`.
-pub fn save_when(week: Int, said: [Str], has_arrived: fn(Game) -> Bool) -> Text {
+// The save at some point of a week, after saying only the retorts in `said`, and going home on each
+// evening that has no apology.
+pub fn save_when(
+  week: Int,
+  said: [Str],
+  has_arrived: fn(Game) -> Bool,
+  apologies: [(Day, Person)] = [],
+) -> Text {
   var game = Game(deal(week)), moves = List<Move>()
   while not has_arrived(game) {
     move: Move = match game.phase {
       :choosing(slight) => if said.has(slight.words.matter) { :speak } else { :swallow }
+      :evening if apologies.first_where(due => due.0 == game.day) is some(due) => :apologize(due.1)
       else => :carry_on
     }
 
@@ -27,6 +34,10 @@ pub fn save_when(week: Int, said: [Str], has_arrived: fn(Game) -> Bool) -> Text 
 
 pub fn save_on_evening(week: Int, day: Day, said: [Str]) -> Text {
   save_when(week, said, game => game.day == day and game.phase == :evening)
+}
+
+pub fn save_at_end(week: Int, said: [Str], apologies: [(Day, Person)]) -> Text {
+  save_when(week, said, game => game.is_over(), apologies: apologies)
 }
 
 // The moves that a card offers, apart from carrying on.
@@ -45,8 +56,9 @@ pub fn choices(game: Game) -> List<Move> {
 table card(phase: Phase) -> Str {
   :morning       => "morning"
   :choosing(_)   => "choosing"
-  :spoke(_)      => "spoke"
+  :spoke(..)     => "spoke"
   :swallowed(_)  => "swallowed"
+  :stopped(_)    => "stopped"
   :kindness(_)   => "kindness"
   :brink(..)     => "brink"
   :tirade(_)     => "tirade"
@@ -79,6 +91,6 @@ pub fn save_at_each_card() -> List<Text> {
     }
   }
 
-  expect fullest.size == 13
+  expect fullest.size == 14
   fullest.values().map(best => best.1)
 }

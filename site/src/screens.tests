@@ -40,7 +40,7 @@ fn offer(game: Game, move: Move) -> Text {
   warning = if after(next, :carry_on).phase is :dismissed(_) { " You’ll be let go" } else { "" }
   piped = next.ledger.total_filling() - game.ledger.total_filling()
   match (move, next.phase) {
-    (_, :spoke(slight)) =>
+    (_, :spoke(slight, _)) =>
       "Say it {change(game, next, slight.culprit)} goodwill with {slight.culprit.label}{warning}"
     (_, :swallowed(slight)) => {
       subject = slight.gripe.subject
@@ -62,6 +62,7 @@ fn offer(game: Game, move: Move) -> Text {
 }
 
 fn stance(game: Game, person: Person) -> Text {
+  if game.memory.promise(person) is some(subject) { return "Promise: {subject.label}" }
   if game.memory.is_hurt(person) { "Hurt" } else { "" }
 }
 
@@ -87,12 +88,16 @@ fn check_card(tab: BrowserTab, before: Game, game: Game) {
   match game.phase {
     :morning => expect tab.texts(css(".story h2")) == [game.day.label]
     :choosing(slight) => expect lines == ["{slight.culprit.label} {slight.words.line}"]
-    :spoke(slight) => expect lines == ["{slight.culprit.label} {slight.words.comeback}"]
+    :spoke(slight, _) => expect lines == ["{slight.culprit.label} {slight.words.comeback}"]
     :swallowed(slight) => {
       expect tab.has_text(
         css(".story"),
         "pipe {units(slight.units)} into the {slight.gripe.subject.label}",
       )
+    }
+    :stopped(slight) => {
+      expect tab.texts(css(".setting")) == [slight.words.close_call]
+      expect lines == ["{slight.culprit.label} {slight.words.second_thought}"]
     }
     :kindness(kindness) => expect lines == ["{kindness.friend.label} {kindness.line}"]
     :brink(listener, subject) => {
@@ -185,10 +190,10 @@ fn play_week(week: Int) -> Text {
 
 // Between them, these weeks reach every ending, and burst every éclair.
 const endings: List<(Int, Text)> = [
-  (4, "Light as choux"),
-  (28, "Holding together"),
-  (10, "The perfect employee"),
-  (18, "The perfect employee"),
+  (242, "Light as choux"),
+  (213, "Holding together"),
+  (70, "The perfect employee"),
+  (289, "The perfect employee"),
   (5, "Let go on a Thursday"),
 ]
 

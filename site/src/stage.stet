@@ -43,8 +43,9 @@ pub view Stage(game: Game, children: view()) {
 
 fn topic(phase: Phase) -> Subject? {
   match phase {
-    :choosing(slight) | :spoke(slight) | :swallowed(slight) | :confided(slight, _) =>
+    :choosing(slight) | :spoke(slight, _) | :swallowed(slight) | :confided(slight, _) =>
       slight.gripe.subject
+    :stopped(slight) => slight.gripe.subject
     :kindness(kindness) => kindness.subject
     :brink(_, subject) => subject
     :tirade(outburst) | :reckoning(outburst, _) => outburst.subject
@@ -55,10 +56,11 @@ fn topic(phase: Phase) -> Subject? {
 table own_mood(phase: Phase) -> Mood {
   :morning or :evening                              => :calm
   :choosing(_)                                      => :cross
-  :spoke(_)                                         => :smug
+  :spoke(..)                                        => :smug
   :swallowed(_) or :brink(..)                       => :gulping
   :tirade(_)                                        => :shouting
   :reckoning(..) or :apologized(_) or :dismissed(_) => :sheepish
+  :stopped(_)                                       => :shocked
   :kindness(_) or :confided(..) or :survived        => :warm
 }
 
@@ -66,14 +68,14 @@ fn visitor(phase: Phase) -> (Person, Mood)? {
   match phase {
     :morning => (:odile, :calm)
     :choosing(slight) | :swallowed(slight) => (slight.culprit, :smug)
-    :spoke(slight) => (slight.culprit, :cross)
+    :spoke(slight, _) => (slight.culprit, :cross)
     :kindness(kindness) => (kindness.friend, :warm)
     :brink(listener, _) => (listener, :calm)
     :tirade(outburst) => (outburst.listener, :shocked)
     :reckoning(outburst, _) =>
       (outburst.listener, if outburst.goodwill() < 0 { :cross } else { :sheepish })
     :evening => none
-    :confided(slight, _) => (slight.culprit, :sheepish)
+    :stopped(slight) | :confided(slight, _) => (slight.culprit, :sheepish)
     :apologized(apology) => (apology.person, :warm)
     :dismissed(person) => (person, :cross)
     :survived => (:odile, :warm)

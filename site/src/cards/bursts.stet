@@ -1,4 +1,5 @@
 // The three cards of an outburst: the moment before, the speech and the answer.
+import ../rules/game { Game }
 import ../rules/kitchen { Person, Subject }
 import ../rules/memory { Reaction }
 import ../rules/outburst { Outburst }
@@ -45,7 +46,9 @@ pub view Speech(outburst: Outburst) {
   </blockquote>
 }
 
-pub view Reckoning(outburst: Outburst, reaction: Reaction, scene: Scene?) {
+pub view Reckoning(outburst: Outburst, reaction: Reaction, game: Game) {
+  scene = game.scene()
+
   <p class="setting">"Something drips. {outburst.listener.label} takes it point by point."</p>
   for point in reply.points(outburst) {
     <p class="point {point.finding.name}">
@@ -58,6 +61,11 @@ pub view Reckoning(outburst: Outburst, reaction: Reaction, scene: Scene?) {
 
   if not asides.is_empty() { <p class="setting aside">{asides.join(" ")}</p> }
   <Remembered person={outburst.listener} reaction={reaction}/>
+
+  // The brink has already shown the slight beginning, so the story has to go back for it.
+  if scene is some(:slight(slight)) and game.memory.would_stop(slight) {
+    <p class="setting">"{slight.culprit.label} asks to go out and come in again."</p>
+  }
   <footer>
     <Change person={outburst.listener} goodwill={outburst.goodwill()}/>
     <CarryOn

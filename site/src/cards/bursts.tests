@@ -39,7 +39,7 @@ test "the slight that set an outburst off still gets its retort" with test_tabs 
   tab = start()
 
   // Wednesday's custard overfills Credit, and Thursday's magazine touches it.
-  answer(tab, "...!.!.!...!..")
+  answer(tab, "...!.!!!.!..")
   carry_on(tab, times: 2)
   expect tab.texts(css(".point b")) == ["Fair +2", "Wrong person −1", "Too sweeping −1"]
   tab.click("Now, where were we?")

@@ -22,8 +22,9 @@ pub view Card(game: Game) {
         ledger={game.ledger}
         goodwill={game.goodwill(slight.culprit)}
       />
-      :spoke(slight) => <scenes.Spoke slight={slight}/>
+      :spoke(slight, reaction) => <scenes.Spoke slight={slight} reaction={reaction}/>
       :swallowed(slight) => <scenes.Swallowed slight={slight} game={game}/>
+      :stopped(slight) => <scenes.Stopped slight={slight}/>
       :kindness(kindness) => <scenes.Kind
         kindness={kindness}
         is_hurt={game.memory.is_hurt(kindness.friend)}
@@ -37,7 +38,7 @@ pub view Card(game: Game) {
       :reckoning(outburst, reaction) => <bursts.Reckoning
         outburst={outburst}
         reaction={reaction}
-        scene={game.scene()}
+        game={game}
       />
       :evening => <evening.Evening game={game}/>
       :confided(slight, hardness) => <evening.Confided slight={slight} hardness={hardness}/>

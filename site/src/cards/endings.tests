@@ -1,20 +1,21 @@
 import test_tabs { css }
 import ../playing { carry_on, open_save, speak, start, survive_week, swallow }
-import ../saves { save_on_evening }
+import ../saves { save_at_end }
 
 with test_tabs
 
 test "a week that's survived accounts for every unit" {
   tab = survive_week()
   expect tab.is_visible("Light as choux")
-  expect tab.texts(css(".summary")) == ["You said 12 retorts on the spot, and swallowed 47 units."]
-  expect tab.texts(css(".tally li")) == ["20 let out quietly", "18 on the walls", "9 never said"]
-  expect tab.texts(css(".amount")) == ["0 of 8", "2 of 8", "0 of 8", "7 of 8"]
-  expect tab.texts(css(".goodwill")) == ["1", "3", "2", "3"]
+  expect tab.texts(css(".summary")) == ["You said 9 retorts on the spot, and swallowed 40 units."]
+  expect tab.texts(css(".tally li")) == ["13 let out quietly", "20 on the walls", "7 never said"]
+  expect tab.texts(css(".amount")) == ["0 of 8", "5 of 8", "2 of 8", "0 of 8"]
+  expect tab.texts(css(".goodwill")) == ["6", "5", "6", "3"]
 
   tab.click("Work a different week")
   tab.click("Start that week")
   expect tab.texts(css(".goodwill")) == ["5", "5", "5", "5"] and tab.count(css(".dollop")) == 0
+  expect tab.count(css(".stance")) == 0
   shuffled = tab.texts(css(".ticket b"))
   expect shuffled != ["Credit", "Respect", "Credit", "Credit", "Credit"]
 
@@ -25,8 +26,8 @@ test "a week that's survived accounts for every unit" {
 
 test "the retort that ends the job comes with a warning" {
   tab = start()
-  speak(tab, times: 4)
-  carry_on(tab, times: 3)
+  speak(tab, times: 3)
+  carry_on(tab, times: 4)
   swallow(tab)
   expect tab.texts(css(".say .risk")) == ["You’ll be let go"]
   speak(tab)
@@ -41,16 +42,26 @@ test "the retort that ends the job comes with a warning" {
 }
 
 test "an overfull éclair spoils the ending, and its units count as never said" {
-  tab = open_save(save_on_evening(155, :sunday, ["the butter order", "the sandwich"]))
-  carry_on(tab)
-  expect tab.texts(css(".amount")) == ["9 of 8", "2 of 8", "0 of 8", "1 of 8"]
+  tab = open_save(
+    save_at_end(
+      70,
+      ["the slow clap"],
+      [(:wednesday, :odile), (:friday, :mimi), (:saturday, :pim), (:sunday, :mimi)],
+    )
+  )
+  expect tab.texts(css(".amount")) == ["2 of 8", "9 of 8", "0 of 8", "1 of 8"]
   expect tab.texts(css(".story h2")) == ["The perfect employee"]
   expect tab.texts(css(".tally li"))[2] == "12 never said"
 }
 
 test "one that's exactly full doesn't" {
-  tab = open_save(save_on_evening(160, :sunday, ["the magazine"]))
-  carry_on(tab)
-  expect tab.texts(css(".amount")) == ["0 of 8", "8 of 8", "4 of 8", "0 of 8"]
+  tab = open_save(
+    save_at_end(
+      4,
+      ["the last bus"],
+      [(:thursday, :bastien), (:friday, :odile), (:saturday, :bastien), (:sunday, :mimi)],
+    )
+  )
+  expect tab.texts(css(".amount")) == ["2 of 8", "0 of 8", "2 of 8", "8 of 8"]
   expect tab.texts(css(".story h2")) == ["Light as choux"]
 }

@@ -25,14 +25,15 @@ test "a quiet word does what its button says, and isn't offered again" {
   carry_on(tab, times: 2)
   speak(tab, times: 2)
   carry_on(tab)
-  speak(tab, times: 2)
+  speak(tab)
+  carry_on(tab)
   expect tab.texts(css(".topic b")) == ["The lemon tart", "The name badge"]
 }
 
 test "someone who has said everything has nothing to bring up" {
   tab = start()
-  speak(tab, times: 4)
-  carry_on(tab)
+  speak(tab, times: 3)
+  carry_on(tab, times: 2)
   expect tab.is_visible("There’s nothing on your chest but flour.")
     and tab.count(css(".topic")) == 0
 }
@@ -45,15 +46,8 @@ test "the arrow key can't skip a quiet word" {
 }
 
 test "a topic in an overfull éclair says that it will burst, and does" {
-  tab = start()
-  swallow(tab, times: 3)
-  speak(tab)
-
-  // Nothing more is said until Wednesday evening, when Bastien's custard has overfilled Credit.
-  while not tab.is_visible("The split custard") {
-    if tab.is_visible(css(".swallow")) { swallow(tab) } else { carry_on(tab) }
-  }
-
+  // Bastien's custard has overfilled Credit.
+  tab = open_save(save_on_evening(1, :wednesday, ["the royal “we”", "the egg lecture"]))
   expect tab.texts(css(".topic", showing: "The butter order"))
     == ["The butter order Credit will burst, −1 ♥"]
   tab.click(css(".topic", showing: "The butter order"))
@@ -84,7 +78,7 @@ test "a complaint that has gone hard looks it, costs goodwill, and can cost the 
 }
 
 test "a word that bursts an éclair shows its listener's verdict, and warns if that ends the job" {
-  tab = open_save(save_on_evening(1, :thursday, ["the lemon tart", "the egg lecture"]))
+  tab = open_save(save_on_evening(1, :thursday, ["the egg lecture", "the split custard"]))
   expect tab.texts(css(".hours .amount")) == ["11 of 8"] and tab.texts(css(".goodwill"))[1] == "2"
   dentist = css(".topic", showing: "The dentist")
   expect tab.texts(dentist) == ["The dentist Hours will burst, −2 ♥ You’ll be let go"]
@@ -97,7 +91,7 @@ test "a word that bursts an éclair shows its listener's verdict, and warns if t
 }
 
 test "there's no warning about a verdict that leaves some goodwill" {
-  tab = open_save(save_on_evening(1, :thursday, ["the lemon tart"]))
+  tab = open_save(save_on_evening(1, :thursday, ["the lemon tart", "the egg lecture"]))
   expect tab.texts(css(".goodwill"))[1] == "3"
   dentist = css(".topic", showing: "The dentist")
   expect tab.texts(dentist) == ["The dentist Hours will burst, −2 ♥"]
@@ -147,14 +141,14 @@ test "so does one with a notice above it" {
   check_busy_evening(save_on_evening(74, :thursday, []).replace("]", `,"speak"]`), 16)
 }
 
-// This was the busiest in a search of 200,000 weeks, and 18 of its topics have a warning.
+// With its three apologies, this was the busiest in a search of 50,000 weeks.
 test "so does the busiest evening that's known" {
   set_time_limit(120s)
   said = [
     "the wet pans", "the chocolate", "the wedding tower", "the four o’clock start", "the magazine",
-    "the birthday dinner", "the work experience", "the good whisk",
+    "the birthday dinner", "the work experience", "the good whisk", "the big bowl",
   ]
-  check_busy_evening(save_on_evening(151_393, :sunday, said), 20)
+  check_busy_evening(save_on_evening(151_393, :sunday, said), 19)
 }
 
 test "so does one with apologies too" {

@@ -29,6 +29,14 @@ pub view Change(person: Person, goodwill: Int) {
 pub view Remembered(person: Person, reaction: Reaction) {
   match reaction {
     :unmoved => {}
-    :hurt(_) => <p class="remembered hurt">"{person.label} is hurt, until you apologize."</p>
+    :promises(subject) => <p class="remembered promise">
+      "{person.label} promises to be careful about {subject.label}."
+    </p>
+    :hurt(:retort(_)) => <p class="remembered hurt">
+      "{person.label} was trying, and is hurt, until you apologize. The promise is off."
+    </p>
+    :hurt(:outburst(..)) => <p class="remembered hurt">
+      "{person.label} is hurt, until you apologize."
+    </p>
   }
 }

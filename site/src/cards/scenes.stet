@@ -1,11 +1,12 @@
 // The cards of an ordinary working day.
-import ../rules/game { Game, kindness_goodwill }
+import ../rules/game { Game, kept_promise_goodwill, kindness_goodwill }
 import ../rules/kitchen { Day, Slight }
 import ../rules/ledger { Ledger, capacity }
+import ../rules/memory { Reaction }
 import ../rules/week { Kindness }
 import ../speech/prose { capitalized, listed, signed, units }
 import ../speech/tirade { charge }
-import ./parts { CarryOn, Change, Line, MoveButton, OwnLine }
+import ./parts { CarryOn, Change, Line, MoveButton, OwnLine, Remembered }
 
 pub view Morning(game: Game) {
   <h2>{game.day.label}</h2>
@@ -65,9 +66,10 @@ pub view Choosing(slight: Slight, ledger: Ledger, goodwill: Int) {
   </div>
 }
 
-pub view Spoke(slight: Slight) {
+pub view Spoke(slight: Slight, reaction: Reaction) {
   <OwnLine text={slight.words.retort}/>
   <Line speaker={slight.culprit} text={slight.words.comeback}/>
+  <Remembered person={slight.culprit} reaction={reaction}/>
   <footer><Change person={slight.culprit} goodwill={-slight.barb}/><CarryOn/></footer>
 }
 
@@ -95,6 +97,15 @@ pub view Swallowed(slight: Slight, game: Game) {
     <p class="risk">"It’s overfull, and will burst at whoever next touches the subject."</p>
   }
   <footer><CarryOn/></footer>
+}
+
+pub view Stopped(slight: Slight) {
+  <p class="setting">{slight.words.close_call}</p>
+  <Line speaker={slight.culprit} text={slight.words.second_thought}/>
+  <p class="remembered promise">
+    "{slight.culprit.label} has kept the promise about {slight.gripe.subject.label}, which uses it up."
+  </p>
+  <footer><Change person={slight.culprit} goodwill={kept_promise_goodwill}/><CarryOn/></footer>
 }
 
 pub view Kind(kindness: Kindness, is_hurt: Bool) {

@@ -10,6 +10,7 @@ import ./week { Kindness, Scene, Week }
 
 pub const starting_goodwill = 5
 pub const kindness_goodwill = 1
+pub const kept_promise_goodwill = 1
 pub const apology_goodwill = 1
 
 pub type Move = carry_on | speak | swallow | confide(id: Int) | apologize(Person)
@@ -18,8 +19,10 @@ pub Move is Json
 pub type Phase =
   | morning
   | choosing(Slight)
-  | spoke(Slight)
+  | spoke(slight: Slight, reaction: Reaction)
   | swallowed(Slight)
+  // The culprit has caught themselves, as they promised to.
+  | stopped(Slight)
   | kindness(Kindness)
   // Somebody has touched an overfull éclair, and nothing can stop it now.
   | brink(listener: Person, subject: Subject)
@@ -45,7 +48,7 @@ pub type Game {
   // An éclair bursts only if it's overfull, and nobody gets past one that is.
   claim match @phase {
     :brink(_, subject) => @ledger.is_overfull(subject)
-    :choosing(slight) => not @ledger.is_overfull(slight.gripe.subject)
+    :choosing(slight) | :stopped(slight) => not @ledger.is_overfull(slight.gripe.subject)
     :kindness(kindness) => not @ledger.is_overfull(kindness.subject)
     else => true
   }
@@ -57,7 +60,7 @@ pub type Game {
   claim laws.is_on_script(self)
   // Somebody's goodwill can only be gone while the player is seeing why, or has been let go for it.
   claim match @phase {
-    :spoke(_) | :reckoning(..) | :confided(..) => true
+    :spoke(..) | :reckoning(..) | :confided(..) => true
     :dismissed(person) => @goodwill(person) <= 0
     else => every person: Person { @goodwill(person) > 0 }
   }
@@ -205,7 +208,8 @@ pub fn Game.play(edit self, move: Move) -> Bool {
     (:tirade(outburst), :carry_on) => @hear_answer(outburst)
     (:evening, :confide(id)) => return @confide(id)
     (:evening, :apologize(person)) => return @apologize(person)
-    (:spoke(_) | :swallowed(_) | :kindness(_) | :reckoning(..), :carry_on) => @move_on()
+    (:spoke(..) | :swallowed(_) | :stopped(_) | :kindness(_) | :reckoning(..), :carry_on) =>
+      @move_on()
     (:evening | :confided(..) | :apologized(_), :carry_on) => @move_on()
     else => return false
   }
@@ -215,8 +219,8 @@ pub fn Game.play(edit self, move: Move) -> Bool {
 
 fn Game.earn(edit self, person: Person, goodwill: Int) {
   // These are the cards that show a change in goodwill.
-  proved require @phase is :spoke(_) | :reckoning(..) | :confided(..)
-    or (@phase is :kindness(_) | :apologized(_) and goodwill >= 0)
+  proved require @phase is :spoke(..) | :reckoning(..) | :confided(..)
+    or (@phase is :stopped(_) | :kindness(_) | :apologized(_) and goodwill >= 0)
 
   @standings.get_or_insert(person, starting_goodwill) += goodwill
 }
@@ -232,6 +236,7 @@ fn Game.begin_scene(edit self, position: Size) {
   @phase = match @scenes().get(position) {
     none => :evening
     some(scene) if @ledger.is_overfull(scene.subject()) => :brink(scene.speaker(), scene.subject())
+    some(:slight(slight)) if @memory.would_stop(slight) => :stopped(slight)
     some(:slight(slight)) => :choosing(slight)
     some(:kindness(kindness)) => :kindness(kindness)
   }
@@ -239,14 +244,20 @@ fn Game.begin_scene(edit self, position: Size) {
   @position = position
   if copy @phase is :kindness(kindness) and not @memory.is_hurt(kindness.friend) {
     @earn(kindness.friend, kindness_goodwill)
+  } else if copy @phase is :stopped(slight) {
+    @memory.keep_promise(slight, @day)
+    @earn(slight.culprit, kept_promise_goodwill)
   }
 }
 
 fn Game.speak(edit self, slight: Slight) {
   proved require @phase == :choosing(slight)
 
+  ends_job = @goodwill(slight.culprit) <= slight.barb
+  reaction = @memory.reaction_to_retort(slight, ends_job)
   @ledger.speak(slight, @day)
-  @phase = :spoke(slight)
+  @memory.react(slight.culprit, reaction)
+  @phase = :spoke(slight, reaction)
   @earn(slight.culprit, -slight.barb)
 }
 
@@ -303,7 +314,7 @@ fn Game.move_on(edit self) {
   if @enemy() is some(person) {
     @phase = :dismissed(person)
   } else if @scene() is some(scene) {
-    // An outburst ruins a kindness, but a slight that it interrupted still needs its answer.
+    // An outburst ruins a kindness, but a slight that it interrupted is still stopped or answered.
     is_unanswered = @phase is :reckoning(..) and scene is :slight(_)
     @begin_scene(if is_unanswered { @position } else { @position + 1 })
   } else if @day.next() is some(tomorrow) {

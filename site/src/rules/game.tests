@@ -1,6 +1,7 @@
 import ./samples { slight }
 
 const theft = slight(:bastien, :stealing, 3)
+const mess = slight(:bastien, :dumping, 1)
 
 fn kindness(friend: Person, subject: Subject) -> Scene {
   :kindness(Kindness { friend, subject, setting: "", line: "" })
@@ -26,7 +27,7 @@ fn overfilled(later: List<Scene>) -> Game {
 
 test "speaking costs goodwill, swallowing doesn't, and a kindness earns some" {
   var game = monday([:slight(theft), :slight(theft), kindness(:pim, :credit)])
-  play(edit game, [:speak, :carry_on, :swallow, :carry_on])
+  play(edit game, [:swallow, :carry_on, :speak, :carry_on])
   expect Person.all.map(person => game.goodwill(person)) == [5, 3, 5, 6]
   expect game.ledger.filling(:credit) == 3
 }
@@ -86,7 +87,7 @@ test "a quiet word goes worse the longer it's put off, and there's one a night" 
 }
 
 test "the week ends early when somebody has no goodwill left" {
-  var game = monday(List.filled(4, Scene.slight(theft)))
+  var game = monday([:slight(mess), :slight(theft), :slight(theft), :slight(theft)])
   for _ in 0..3 { play(edit game, [:speak, :carry_on]) }
   expect game.phase == :dismissed(:bastien) and not game.play(:carry_on)
 }
@@ -122,4 +123,40 @@ test "an apology is for the evening, to somebody who's hurt, instead of a quiet 
   expect not game.play(:confide(3))
   play(edit game, [:carry_on, :carry_on])
   expect game.phase == :evening and not game.play(:apologize(:pim))
+}
+
+test "a retort to somebody who's hurt gets no promise, and is nothing more to apologize for" {
+  var game = monday([
+    kindness(:bastien, :hours),
+    kindness(:bastien, :hours),
+    :slight(mess),
+    :slight(theft),
+    :slight(mess),
+  ])
+  play(edit game, [:carry_on])
+  for _ in 0..3 { play(edit game, [:carry_on, :speak]) }
+  expect game.goodwill(:bastien) == 1 and game.memory.promise(:bastien) is none
+  expect game.memory.wounds(:bastien) == [:retort(theft)]
+}
+
+test "a retort that ends the job gets no promise" {
+  var game = monday(List.filled(7, Scene.slight(theft)))
+  for _ in 0..3 { play(edit game, [:speak, :carry_on, :carry_on]) }
+  play(edit game, [:speak])
+  expect game.goodwill(:bastien) == 0 and game.phase == :spoke(theft, :unmoved)
+  expect game.memory.promise(:bastien) is none
+}
+
+test "a promise outlasts a kindness, and a fair outburst about something else" {
+  var game = overfilled([:slight(mess), kindness(:bastien, :bench), :slight(theft)])
+  play(edit game, [:speak] + List.filled(5, Move.carry_on))
+  expect game.ledger.outbursts[0].goodwill() == 3 and game.phase == :choosing(theft)
+  expect game.memory.promise(:bastien) == :bench
+}
+
+test "a quiet word only gets a promise if it bursts an éclair" {
+  var quiet = monday([:slight(theft)]), loud = overfilled([])
+  play(edit quiet, [:swallow, :carry_on, :confide(0)])
+  play(edit loud, [:confide(0), :carry_on, :carry_on])
+  expect quiet.memory.promise(:bastien) is none and loud.memory.promise(:bastien) == :credit
 }

@@ -2,7 +2,7 @@
 // these. They never run, and the game mustn't be written in terms of them, or one slip would change
 // both.
 import ./game { Game, Move, Phase }
-import ./kitchen { Day, Person, Subject }
+import ./kitchen { Day, Person, Slight, Subject }
 import ./lump { Fate, Hardness, Lump, Remark }
 import ./outburst { Outburst }
 
@@ -50,6 +50,7 @@ pub spec fn goodwill_due(game: Game, move: Move, next: Phase, person: Person) ->
       1
     (_, _, :confided(slight, :particular)) if slight.culprit == person => 1
     (_, _, :confided(slight, :sweeping)) if slight.culprit == person => -1
+    (_, _, :stopped(slight)) if slight.culprit == person => 1
     (_, :apologize(offended), _) if offended == person => 1
     else => 0
   }
@@ -69,7 +70,8 @@ pub spec fn score(outburst: Outburst, accusation: Lump) -> Int {
 pub spec fn is_on_script(game: Game) -> Bool {
   match game.phase {
     :morning => game.position == 0
-    :choosing(slight) | :spoke(slight) | :swallowed(slight) => game.scene() == :slight(slight)
+    :choosing(slight) | :spoke(slight, _) | :swallowed(slight) | :stopped(slight) =>
+      game.scene() == :slight(slight)
     :kindness(kindness) => game.scene() == :kindness(kindness)
     :brink(listener, subject) => can_burst_at(game, listener, subject)
     :tirade(outburst) | :reckoning(outburst, _) => can_burst_at(
@@ -94,10 +96,11 @@ pub spec fn is_next(before: Game, move: Move, after: Game) -> Bool {
   stays = after.day == before.day and after.position == before.position
   advances = after.day == before.day and after.position == before.position + 1
   match (before.phase, move, before.scene()) {
-    (:choosing(slight), :speak, _) => stays and after.phase == :spoke(slight)
+    (:choosing(slight), :speak, _) => stays and after.phase is :spoke(said, _) and said == slight
     (:choosing(slight), :swallow, _) => stays and after.phase == :swallowed(slight)
     (:brink(..) | :tirade(_), _, _) | (:evening, :confide(_) | :apologize(_), _) => stays
-    (:reckoning(..), _, some(:slight(slight))) => stays and after.phase == :choosing(slight)
+    (:reckoning(..), _, some(:slight(slight))) =>
+      stays and after.phase == slight_due(before, slight)
     (:morning, _, _) => stays and is_opening(after)
     (_, _, some(_)) => advances and is_opening(after)
     (_, _, none) if before.day == :sunday => stays and after.phase == :survived
@@ -105,11 +108,17 @@ pub spec fn is_next(before: Game, move: Move, after: Game) -> Bool {
   }
 }
 
+// A slight is stopped just when its culprit holds a promise about its subject.
+pub spec fn slight_due(game: Game, slight: Slight) -> Phase {
+  is_promised = game.memory.promise(slight.culprit) == slight.gripe.subject
+  if is_promised { :stopped(slight) } else { :choosing(slight) }
+}
+
 // Whether a scene, or the evening, has just begun.
 spec fn is_opening(game: Game) -> Bool {
   if game.scene() is none {
     game.phase == :evening
   } else {
-    game.phase is :choosing(_) | :kindness(_) | :brink(..)
+    game.phase is :choosing(_) | :stopped(_) | :kindness(_) | :brink(..)
   }
 }

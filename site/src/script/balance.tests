@@ -86,7 +86,7 @@ test "so can most shuffled weeks" {
 
 test "each style survives as many weeks as README.md says" {
   set_time_limit(120s)
-  expect Style.all.map(style => weeks_survived(style, out_of: 500)) == [0, 82, 422, 337, 416]
+  expect Style.all.map(style => weeks_survived(style, out_of: 500)) == [0, 88, 426, 382, 450]
 }
 
 // Searches for any way through to the contract.

@@ -17,6 +17,7 @@ fn name(wound: Wound, is_repeat: Bool) -> Text {
   match wound {
     :outburst(subject, day) if is_repeat => "{day.label}’s second outburst about {subject.label}"
     :outburst(subject, day) => "{day.label}’s outburst about {subject.label}"
+    :retort(slight) => "what I said about {slight.words.matter}"
   }
 }
 
