@@ -65,7 +65,7 @@ body { color: var(--ink); background: #f3efe9 }
 .overnight del { margin-right: 0.5em; color: var(--faint-ink) }
 .change { margin: 0 auto 0 0; font: 700 0.875rem var(--font-label); color: var(--leaf) }
 .loss, .hurt { color: var(--raspberry) }
-.promise { color: var(--leaf) }
+.promise { font-weight: 700; color: var(--leaf) }
 .remembered { font-weight: 700 }
 
 /* A line leans toward its speaker. The apprentice stands on the left, and the others on the right. */

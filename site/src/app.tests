@@ -5,7 +5,8 @@ with test_tabs
 
 test "a retort shows both its prices, and saying it gets a comeback" {
   tab = start()
-  expect tab.texts(css(".choice small")) == ["−2 goodwill with Bastien", "3 units into Credit"]
+  expect tab.texts(css(".choice small"))
+    == ["−2 goodwill with Bastien", "Gets a promise about Credit", "3 units into Credit"]
   tab.click(css(".say"))
   expect tab.texts(css(".line q")) == [
     "It came to you on a tray. I was carrying it.",

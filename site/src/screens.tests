@@ -23,6 +23,20 @@ fn change(before: Game, now: Game, person: Person) -> Text {
   signed(now.goodwill(person) - before.goodwill(person))
 }
 
+fn new_promises(before: Game, now: Game) -> Map<Person, Subject> {
+  var made = Map<Person, Subject>()
+  for person in Person.all {
+    subject = now.memory.promise(person) else continue
+    if before.memory.promise(person) != subject { made[person] = subject }
+  }
+
+  made
+}
+
+fn newly_hurt(before: Game, now: Game) -> List<Person> {
+  Person.all.filter(person => now.memory.wounds(person).size > before.memory.wounds(person).size)
+}
+
 fn button(game: Game, move: Move) -> Text {
   match move {
     :carry_on => css(".carry-on")
@@ -37,7 +51,13 @@ fn button(game: Game, move: Move) -> Text {
 fn offer(game: Game, move: Move) -> Text {
   var next = after(game, move)
   while next.phase is :brink(..) | :tirade(_) { next = after(next, :carry_on) }
-  warning = if after(next, :carry_on).phase is :dismissed(_) { " You’ll be let go" } else { "" }
+  var warning = ""
+  for _, subject in new_promises(game, next) {
+    warning.add(" Gets a promise about {subject.label}")
+  }
+
+  for person in newly_hurt(game, next) { warning.add(" Will hurt {person.label}") }
+  if after(next, :carry_on).phase is :dismissed(_) { warning.add(" You’ll be let go") }
   piped = next.ledger.total_filling() - game.ledger.total_filling()
   match (move, next.phase) {
     (_, :spoke(slight, _)) =>
@@ -83,6 +103,12 @@ fn check_card(tab: BrowserTab, before: Game, game: Game) {
   changed = Person.all.filter(person => game.goodwill(person) != before.goodwill(person))
   expect tab.texts(css(".change")).filter(text => not text.starts_with("±0"))
     == changed.map(person => "{change(before, game, person)} goodwill with {person.label}")
+
+  news = tab.texts(css(".remembered"))
+  expect news.filter(text => text.contains("promises")) == new_promises(before, game)
+    .map((person, subject) => "{person.label} promises to be careful about {subject.label}.")
+  expect news.filter(text => text.contains("is hurt")).map(text => "{text.cut(' ').0}")
+    == newly_hurt(before, game).map(person => "{person.label}")
 
   lines = tab.texts(css(".line:not(.own)"))
   match game.phase {

@@ -1,5 +1,6 @@
 // The card in the middle of the kitchen, which tells the story and offers the next move.
 import ../rules/game { Game }
+import ../rules/price { retort_price }
 import ./bursts
 import ./endings
 import ./evening
@@ -20,7 +21,7 @@ pub view Card(game: Game) {
       :choosing(slight) => <scenes.Choosing
         slight={slight}
         ledger={game.ledger}
-        goodwill={game.goodwill(slight.culprit)}
+        price={retort_price(game, slight)}
       />
       :spoke(slight, reaction) => <scenes.Spoke slight={slight} reaction={reaction}/>
       :swallowed(slight) => <scenes.Swallowed slight={slight} game={game}/>

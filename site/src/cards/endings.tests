@@ -29,7 +29,7 @@ test "the retort that ends the job comes with a warning" {
   speak(tab, times: 3)
   carry_on(tab, times: 4)
   swallow(tab)
-  expect tab.texts(css(".say .risk")) == ["You’ll be let go"]
+  expect tab.texts(css(".say .risk")) == ["Will hurt Odile", "You’ll be let go"]
   speak(tab)
   expect tab.is_visible("Let go on a Tuesday")
   expect tab.is_visible("Odile has no goodwill left. You hang up your apron.")

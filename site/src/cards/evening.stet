@@ -7,7 +7,7 @@ import ../rules/memory { Apology }
 import ../rules/price { quiet_word_price }
 import ../speech/amends
 import ../speech/prose { capitalized, signed, units }
-import ./parts { CarryOn, Change, Line, MoveButton, OwnLine }
+import ./parts { CarryOn, Change, Consequences, Line, MoveButton, OwnLine }
 
 pub view Evening(game: Game) {
   held = game.ledger.held()
@@ -60,7 +60,7 @@ view Topic(game: Game, remark: Remark) {
     class.fatal={price.ends_job}
   >
     <b>{capitalized(slight.words.matter)}</b>
-    <small class.risk={bursts}>
+    <small class.risk={bursts and price.goodwill <= 0}>
       if bursts {
         "{subject.label} will burst, "
       } else {
@@ -68,7 +68,7 @@ view Topic(game: Game, remark: Remark) {
       }
       <span class="price">"{signed(price.goodwill)} ♥"</span>
     </small>
-    if price.ends_job { <small class="risk last-straw">"You’ll be let go"</small> }
+    <Consequences person={slight.culprit} price={price}/>
   </MoveButton>
 }
 

@@ -49,7 +49,7 @@ test "a topic in an overfull éclair says that it will burst, and does" {
   // Bastien's custard has overfilled Credit.
   tab = open_save(save_on_evening(1, :wednesday, ["the royal “we”", "the egg lecture"]))
   expect tab.texts(css(".topic", showing: "The butter order"))
-    == ["The butter order Credit will burst, −1 ♥"]
+    == ["The butter order Credit will burst, −1 ♥ Will hurt Odile"]
   tab.click(css(".topic", showing: "The butter order"))
   carry_on(tab, times: 2)
   expect tab.texts(css(".point b")) == ["Fair +1", "Wrong person −2"]
@@ -81,9 +81,11 @@ test "a word that bursts an éclair shows its listener's verdict, and warns if t
   tab = open_save(save_on_evening(1, :thursday, ["the egg lecture", "the split custard"]))
   expect tab.texts(css(".hours .amount")) == ["11 of 8"] and tab.texts(css(".goodwill"))[1] == "2"
   dentist = css(".topic", showing: "The dentist")
-  expect tab.texts(dentist) == ["The dentist Hours will burst, −2 ♥ You’ll be let go"]
+  expect tab.texts(dentist)
+    == ["The dentist Hours will burst, −2 ♥ Will hurt Bastien You’ll be let go"]
   odiles = tab.texts(css("[aria-label='A word with Odile'] .topic", showing: "Hours"))
-  expect odiles.size == 3 and odiles.all(topic => topic.ends_with("Hours will burst, +2 ♥"))
+  expect odiles.size == 3
+    and odiles.all(topic => topic.ends_with("Hours will burst, +2 ♥ Gets a promise about Hours"))
 
   tab.click(dentist)
   carry_on(tab, times: 3)
@@ -94,11 +96,18 @@ test "there's no warning about a verdict that leaves some goodwill" {
   tab = open_save(save_on_evening(1, :thursday, ["the lemon tart", "the egg lecture"]))
   expect tab.texts(css(".goodwill"))[1] == "3"
   dentist = css(".topic", showing: "The dentist")
-  expect tab.texts(dentist) == ["The dentist Hours will burst, −2 ♥"]
+  expect tab.texts(dentist) == ["The dentist Hours will burst, −2 ♥ Will hurt Bastien"]
 
   tab.click(dentist)
   carry_on(tab, times: 3)
   expect tab.texts(css(".goodwill"))[1] == "1" and tab.texts(css(".story h2")) == ["Friday"]
+}
+
+test "a bursting topic is in warning red, unless it gains goodwill" {
+  tab = open_save(save_on_evening(1, :thursday, ["the lemon tart"]))
+  expect tab.count(css(".topic", showing: "Hours will burst, +2")) == 3
+  expect tab.count(css(".topic .risk", showing: "Hours will burst, +2")) == 0
+  expect tab.count(css(".topic .risk", showing: "Hours will burst, −2")) == 1
 }
 
 test "each topic has the class that gives it its subject's color" {

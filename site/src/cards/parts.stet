@@ -2,6 +2,7 @@
 import ../rules/game { Move }
 import ../rules/kitchen { Person }
 import ../rules/memory { Reaction }
+import ../rules/price { Price }
 import ../speech/prose { signed }
 import ../state
 
@@ -23,6 +24,16 @@ pub view OwnLine(text: Str) {
 
 pub view Change(person: Person, goodwill: Int) {
   <p class="change" class.loss={goodwill < 0}>"{signed(goodwill)} goodwill with {person.label}"</p>
+}
+
+// The lines on a choice's button that say what it will bring, besides goodwill.
+pub view Consequences(person: Person, price: Price) {
+  match price.reaction {
+    :unmoved => {}
+    :promises(subject) => <small class="promise">"Gets a promise about {subject.label}"</small>
+    :hurt(_) => <small class="risk">"Will hurt {person.label}"</small>
+  }
+  if price.ends_job { <small class="risk last-straw">"You’ll be let go"</small> }
 }
 
 // Says what somebody will remember of this card.

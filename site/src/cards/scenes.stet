@@ -3,10 +3,11 @@ import ../rules/game { Game, kept_promise_goodwill, kindness_goodwill }
 import ../rules/kitchen { Day, Slight }
 import ../rules/ledger { Ledger, capacity }
 import ../rules/memory { Reaction }
+import ../rules/price { Price }
 import ../rules/week { Kindness }
 import ../speech/prose { capitalized, listed, signed, units }
 import ../speech/tirade { charge }
-import ./parts { CarryOn, Change, Line, MoveButton, OwnLine, Remembered }
+import ./parts { CarryOn, Change, Consequences, Line, MoveButton, OwnLine, Remembered }
 
 pub view Morning(game: Game) {
   <h2>{game.day.label}</h2>
@@ -41,7 +42,7 @@ view Introduction() {
   <footer><CarryOn label="Tie your apron"/></footer>
 }
 
-pub view Choosing(slight: Slight, ledger: Ledger, goodwill: Int) {
+pub view Choosing(slight: Slight, ledger: Ledger, price: Price) {
   subject = slight.gripe.subject
 
   <p class="setting">{slight.words.setting}</p>
@@ -53,8 +54,8 @@ pub view Choosing(slight: Slight, ledger: Ledger, goodwill: Int) {
   <div class="choices">
     <MoveButton move={:speak} class="choice say" aria-keyshortcuts="1">
       <b>"Say it"</b>
-      <small>"{signed(-slight.barb)} goodwill with {slight.culprit.label}"</small>
-      if goodwill <= slight.barb { <small class="risk">"You’ll be let go"</small> }
+      <small>"{signed(price.goodwill)} goodwill with {slight.culprit.label}"</small>
+      <Consequences person={slight.culprit} price={price}/>
     </MoveButton>
     <MoveButton move={:swallow} class="choice swallow" aria-keyshortcuts="2">
       <b>"Swallow it"</b>

@@ -34,6 +34,7 @@ test "a retort gets a promise, which stops that person's next slight on its subj
 
 test "a retort on any subject hurts somebody who holds a promise, and an apology doesn't restore it" {
   tab = open_save(save_at("the egg lecture", 1, ["the royal “we”"]))
+  expect tab.texts(css(".say small")) == ["−1 goodwill with Bastien", "Will hurt Bastien"]
   tab.click(css(".say"))
   expect tab.has_text(css(".remembered"), "Bastien was trying, and is hurt")
   expect tab.texts(css(".goodwill"))[1] == "3" and stances(tab) == ["", "Hurt", "", ""]
@@ -76,4 +77,12 @@ test "an unfair outburst cancels the promise that would have stopped its slight"
   expect tab.texts(css(".goodwill"))[2] == "1" and stances(tab)[2] == "Hurt"
   expect tab.texts(css(".thought q")) == ["It’s Jo. You had it, and then you kept going."]
   expect tab.texts(css(".say small")) == ["−1 goodwill with Mimi", "You’ll be let go"]
+}
+
+test "a retort that ends the job offers no promise, even from somebody who could make one" {
+  // The tart and the magazine each cost Bastien more than keeping its promise earns back.
+  said = ["the lemon tart", "the good whisk", "the four o’clock start", "the magazine"]
+  tab = open_save(save_at("the palette knife", 1, said))
+  expect stances(tab)[1] == ""
+  expect tab.texts(css(".say small")) == ["−2 goodwill with Bastien", "You’ll be let go"]
 }

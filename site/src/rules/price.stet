@@ -1,10 +1,17 @@
-// What a quiet word will bring, worked out before it's had.
+// What a retort or a quiet word will bring, worked out before it's said.
 import ./game { Game, Move, quiet_word_goodwill }
-import ./kitchen { Person }
+import ./kitchen { Person, Slight }
+import ./memory { Reaction }
 import ./outburst { Outburst }
 
-// The change in the listener's goodwill, and whether that leaves them none.
-pub data Price { goodwill: Int, ends_job: Bool }
+// The change in the listener's goodwill, whether that leaves them none, and what they'll remember.
+pub data Price { goodwill: Int, ends_job: Bool, reaction: Reaction }
+
+pub fn retort_price(game: Game, slight: Slight) -> Price {
+  ends_job = game.goodwill(slight.culprit) <= slight.barb
+  reaction = game.memory.reaction_to_retort(slight, ends_job)
+  Price { goodwill: -slight.barb, ends_job, reaction }
+}
 
 pub fn quiet_word_price(game: Game, id: Int) -> Price {
   require game.ledger.remarks.get(id)?.fate == :held
@@ -13,14 +20,15 @@ pub fn quiet_word_price(game: Game, id: Int) -> Price {
   lump = game.ledger.lump_with(id) else panic("a topic for a quiet word isn't held")
   listener = game.ledger.remarks[id].slight.culprit
   subject = game.ledger.remarks[id].slight.gripe.subject
-  goodwill = if game.ledger.is_overfull(subject) {
+  (goodwill, reaction) = if game.ledger.is_overfull(subject) {
     accusations = game.ledger.lumps(subject)
-    Outburst { day: game.day, subject, listener, accusations }.goodwill()
+    outburst = Outburst { day: game.day, subject, listener, accusations }
+    (outburst.goodwill(), game.memory.reaction_to_outburst(outburst))
   } else {
-    quiet_word_goodwill(lump.hardness(game.day))
+    (quiet_word_goodwill(lump.hardness(game.day)), Reaction.unmoved)
   }
 
-  Price { goodwill, ends_job: i128(game.goodwill(listener)) + goodwill <= 0 }
+  Price { goodwill, ends_job: i128(game.goodwill(listener)) + goodwill <= 0, reaction }
 }
 
 // Only a sum too large for an Int can stop these calls from returning.
