@@ -18,6 +18,7 @@ b { display: block }
 i { font-style: normal; color: var(--raspberry) }
 
 .ticket {
+  position: relative;
   width: 4.9rem;
   padding: 0.3rem 0;
   text-align: center;
@@ -32,6 +33,18 @@ i { font-style: normal; color: var(--raspberry) }
 .ticket:nth-child(even) { transform: skewX(-2deg) }
 .ticket[aria-current="step"] { scale: 1.1; outline: 2px solid var(--ink) }
 .done { opacity: 0.5; text-decoration: line-through }
+
+/* This hangs from its ticket, so that it doesn't make the rail any taller. */
+.mark {
+  position: absolute;
+  inset: calc(100% + 6px) 0 auto;
+  z-index: 1;
+  font-size: 0.85em;
+  font-weight: 700;
+  color: white;
+  background: var(--leaf);
+  border-radius: 0 0 0.4rem 0.4rem;
+}
 
 .standing {
   display: grid;
@@ -56,12 +69,14 @@ i { font-style: normal; color: var(--raspberry) }
 @media (max-width: 60rem) {
   ol, ul { flex: 100%; gap: 0.35rem }
   .ticket, .standing { flex: 1; width: auto; min-width: 0 }
+  ol:has(.mark) { margin-bottom: 0.9rem }
 }
 
 @media (max-width: 40rem) {
   .rail { padding-inline: 0.5rem; font-size: 0.72rem }
   ol { padding-inline: 0 0.4rem }
   ol::before { padding: 0; font-size: 0.65rem; writing-mode: vertical-rl }
+  .mark { font-size: 0.625rem }
   .standing { flex: auto; gap: 0 0.25rem; padding-right: 0; border-radius: 1rem }
   .standing b { font-size: 0.875rem }
   .standing :global(.portrait) { width: min(2rem, 8vw) }

@@ -2,9 +2,9 @@
 import ./drawing/face { Mood }
 import ./drawing/people { Portrait }
 import ./rules/game { Game, starting_goodwill }
-import ./rules/kitchen { Person }
+import ./rules/kitchen { Day, Person }
+import ./rules/marks { is_marked }
 import ./rules/memory { Memory }
-import ./rules/week { Scene }
 
 // The sharpest retort costs this much, so it could be the last.
 const low_goodwill = 3
@@ -12,10 +12,10 @@ const low_goodwill = 3
 pub view Rail(game: Game) {
   <div class="rail">
     if game.phase == :evening and game.day.next() is some(tomorrow) {
-      <Tickets title="Tomorrow" scenes={game.week.scenes(tomorrow)} position={none}/>
+      <Tickets title="Tomorrow" game={game} day={tomorrow} position={none}/>
     } else {
       position: Int? = if game.phase == :morning { none } else { game.position }
-      <Tickets title="Today" scenes={game.scenes()} position={position}/>
+      <Tickets title="Today" game={game} day={game.day} position={position}/>
     }
     <ul aria-label="Goodwill">
       for person in Person.all {
@@ -26,9 +26,9 @@ pub view Rail(game: Game) {
 }
 
 // `position` is none for a day that hasn't begun.
-view Tickets(title: Str, scenes: [Scene], position: Int?) {
+view Tickets(title: Str, game: Game, day: Day, position: Int?) {
   <ol aria-label={title}>
-    for at, scene in scenes key at {
+    for at, scene in game.week.scenes(day) key at {
       <li
         class="ticket {scene.subject().name}"
         class.done={at < (position else 0)}
@@ -39,6 +39,7 @@ view Tickets(title: Str, scenes: [Scene], position: Int?) {
           " {scene.speaker().label}"
           if scene is :kindness(_) { <i role="img" aria-label="being kind">" ♥"</i> }
         </span>
+        if is_marked(game, day, at) { <small class="mark">"Promised"</small> }
       </li>
     }
   </ol>
