@@ -157,15 +157,16 @@ fn check_card(tab: BrowserTab, before: Game, game: Game) {
     }
     :survived => {
       fullest = Subject.all.map(subject => game.ledger.filling(subject)).sorted()[3]
-      expect tab.texts(css(".story h2")) == [title(fullest, game.ledger.total_filling())]
+      hurt = Person.all.count(person => game.memory.is_hurt(person))
+      expect tab.texts(css(".story h2")) == [title(fullest, game.ledger.total_filling(), hurt)]
     }
   }
 }
 
-table title(fullest_eclair: Int, units_never_said: Int) -> Str {
-  ..9 | ..13   => "Light as choux"
-  ..9 | 13..21 => "Holding together"
-  _   | _      => "The perfect employee"
+table title(fullest_eclair: Int, units_never_said: Int, people_hurt: Int) -> Str {
+  ..9 | ..13 | 0 => "Light as choux"
+  ..9 | ..21 | _ => "Holding together"
+  _   | _    | _ => "The perfect employee"
 }
 
 fn fate_in_words(game: Game, fate: Fate) -> Text {
@@ -218,6 +219,7 @@ fn play_week(week: Int) -> Text {
 const endings: List<(Int, Text)> = [
   (242, "Light as choux"),
   (213, "Holding together"),
+  (2, "Holding together"),
   (70, "The perfect employee"),
   (289, "The perfect employee"),
   (5, "Let go on a Thursday"),

@@ -53,3 +53,13 @@ test "a kindness from somebody who's hurt earns nothing, and its card says why" 
   expect tab.texts(css(".change")) == ["±0 goodwill with Bastien"]
   expect tab.texts(css(".goodwill"))[1] == "2"
 }
+
+test "a verdict of 0 gets no promise, and doesn't hurt" with test_tabs {
+  tab = open_save(save_when(212, ["the sugar swan"], game => {
+    game.day == :thursday and game.outburst()?.listener == :bastien
+  }))
+
+  tab.click("Breathe")
+  expect tab.texts(css(".change")) == ["±0 goodwill with Bastien"]
+  expect stances(tab)[1] == "" and tab.count(css(".remembered")) == 0
+}

@@ -45,7 +45,7 @@ pub view Card(game: Game) {
       :confided(slight, hardness) => <evening.Confided slight={slight} hardness={hardness}/>
       :apologized(apology) => <evening.Apologized apology={apology}/>
       :dismissed(person) => <endings.Dismissed person={person} day={game.day} ledger={game.ledger}/>
-      :survived => <endings.Survived ledger={game.ledger}/>
+      :survived => <endings.Survived ledger={game.ledger} memory={game.memory}/>
     }
   </section>
 }

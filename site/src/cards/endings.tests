@@ -65,3 +65,28 @@ test "one that's exactly full doesn't" {
   expect tab.texts(css(".amount")) == ["2 of 8", "0 of 8", "2 of 8", "8 of 8"]
   expect tab.texts(css(".story h2")) == ["Light as choux"]
 }
+
+test "each coworker's parting line is for what they remember" {
+  tab = open_save(save_at_end(212, ["the sugar swan"], [(:saturday, :mimi), (:sunday, :bastien)]))
+  expect tab.texts(css(".story h2")) == ["Light as choux"]
+  expect tab.texts(css(".tally li"))[2] == "12 never said"
+  expect tab.texts(css(".parting")) == [
+    "Odile I kept my word. Do not tell the suppliers.",
+    "Bastien I forgave you rather beautifully, I thought.",
+    "Mimi You said sorry so nicely. I’ve had it laminated.",
+    "Pim See you tomorrow. I’ll be by the sink.",
+  ]
+}
+
+test "leaving somebody hurt spoils the best ending" {
+  tab = open_save(save_at_end(212, ["the sugar swan"], [(:saturday, :mimi)]))
+  expect tab.texts(css(".story h2")) == ["Holding together"]
+  expect tab.texts(css(".tally li"))[2] == "12 never said"
+  expect tab.texts(css(".parting.bastien q"))
+    == ["I’m not wounded. This is simply how I stand now."]
+}
+
+test "no two parting lines are the same" {
+  lines = Person.all.flat_map(person => Parting.all.map(parting => "{farewell(person, parting)}"))
+  expect Set.of(lines).size == 16
+}

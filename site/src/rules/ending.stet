@@ -1,6 +1,7 @@
 // How a week that's survived turns out.
-import ./kitchen { Subject }
+import ./kitchen { Person, Subject }
 import ./ledger { Ledger }
+import ./memory { Memory }
 
 pub table Ending | title: Str             | epilogue: Str {
   light          | "Light as choux"       | "They know what you think, and they’re keeping you anyway."
@@ -12,13 +13,15 @@ pub table Ending | title: Str             | epilogue: Str {
 pub const light_limit = 12
 pub const heavy_limit = 20
 
-pub fn ending_for(ledger: Ledger) -> Ending {
+pub fn ending_for(ledger: Ledger, memory: Memory) -> Ending {
   spec unsaid =
     ledger.remarks.sum(remark => if remark.fate == :held { remark.slight.units } else { 0 })
+  spec is_anybody_hurt = any person: Person { memory.is_hurt(person) }
   claim if any subject: Subject { ledger.filling(subject) > 8 } {
     result == :leaden
   } else {
-    (result == :light) == (unsaid <= 12) and (result == :leaden) == (unsaid > 20)
+    (result == :light) == (unsaid <= 12 and not is_anybody_hurt)
+      and (result == :leaden) == (unsaid > 20)
   }
 
   // Nobody who's about to burst is told that people know what they think.
@@ -27,7 +30,8 @@ pub fn ending_for(ledger: Ledger) -> Ending {
   }
 
   if Subject.all.any(subject => ledger.is_overfull(subject)) { return :leaden }
-  ending_by_total(ledger.total_filling())
+  ending = ending_by_total(ledger.total_filling())
+  if ending == :light and not memory.hurt_people().is_empty() { :heavy } else { ending }
 }
 
 fn ending_by_total(units: Int) -> Ending {
@@ -35,3 +39,18 @@ fn ending_by_total(units: Int) -> Ending {
 }
 
 expect [12, 13, 20, 21].map(ending_by_total) == [:light, :heavy, :heavy, :leaden]
+
+// What a coworker has in mind as they say goodbye.
+pub type Parting = hurt | forgiving | proud | plain
+
+pub fn parting_for(memory: Memory, person: Person) -> Parting {
+  if memory.is_hurt(person) {
+    :hurt
+  } else if memory.apologies.any(apology => apology.person == person) {
+    :forgiving
+  } else if memory.stops.any(stop => stop.slight.culprit == person) {
+    :proud
+  } else {
+    :plain
+  }
+}

@@ -1,3 +1,4 @@
+import ./ending { parting_for }
 import ./samples { slight }
 
 const theft = slight(:bastien, :stealing, 3)
@@ -159,4 +160,17 @@ test "a quiet word only gets a promise if it bursts an éclair" {
   play(edit quiet, [:swallow, :carry_on, :confide(0)])
   play(edit loud, [:confide(0), :carry_on, :carry_on])
   expect quiet.memory.promise(:bastien) is none and loud.memory.promise(:bastien) == :credit
+}
+
+test "somebody can be hurt again, and a second apology names only what came after the first" {
+  day: List<Scene> = [:slight(mess), :slight(theft)]
+  kindnesses = List.filled(4, kindness(:bastien, :hours))
+  var game = Game(Week { days: [kindnesses + day, day.reversed(), [], [], [], [], []] })
+  play(edit game, List.filled(5, Move.carry_on))
+  play(edit game, [:speak, :carry_on, :speak, :carry_on, :apologize(:bastien), :carry_on])
+  play(edit game, [:carry_on, :speak, :carry_on, :speak, :carry_on])
+  expect parting_for(game.memory, :bastien) == :hurt
+
+  play(edit game, [:apologize(:bastien)])
+  expect game.memory.apologies.map(apology => apology.wounds) == [[:retort(theft)], [:retort(mess)]]
 }
