@@ -1,10 +1,13 @@
-// The week so far: each speech in full, and what became of every retort.
+// The week so far: each speech in full, what the kitchen remembers, and what became of every
+// retort.
 import fields
 import extra/data_table
 import ./cards/bursts { Speech }
 import ./rules/ledger { Ledger }
 import ./rules/lump { Remark }
+import ./rules/memory { Memory }
 import ./rules/outburst { Outburst }
+import ./speech/amends { plea }
 import ./speech/tirade { compose }
 
 data Entry {
@@ -39,7 +42,7 @@ fn entry(remark: Remark, ledger: Ledger) -> Entry {
   }
 }
 
-pub view Notebook(ledger: Ledger) {
+pub view Notebook(ledger: Ledger, memory: Memory) {
   live entries = ledger.remarks.map(remark => entry(remark, ledger))
   live columns = [
     data_table.column("day", "Day", sortable: false),
@@ -54,12 +57,37 @@ pub view Notebook(ledger: Ledger) {
   })
 
   for number, outburst in ledger.outbursts key number { <Transcript outburst={outburst}/> }
+  <Memories memory={memory}/>
   <h3>"Every retort"</h3>
   <data_table.Table
     table={@table}
     label="Every retort"
     empty="Nobody has said anything yet. Give them a minute."
   />
+}
+
+view Memories(memory: Memory) {
+  if not memory.stops.is_empty() {
+    <h3>"Stopped slights"</h3>
+    <ul aria-label="Stopped slights">
+      for at, stop in memory.stops key at {
+        slight = stop.slight
+
+        <li>
+          <b>"{stop.day.label}: "</b>
+          "{slight.culprit.label}’s promise about {slight.gripe.subject.label} stopped {slight.words.matter}."
+        </li>
+      }
+    </ul>
+  }
+  if not memory.apologies.is_empty() {
+    <h3>"Apologies"</h3>
+    <ul aria-label="Apologies">
+      for at, apology in memory.apologies key at {
+        <li><b>"{apology.day.label}: "</b><q>{plea(apology)}</q></li>
+      }
+    </ul>
+  }
 }
 
 view Transcript(outburst: Outburst) {

@@ -7,6 +7,7 @@ test "the notebook starts empty" {
   tab = start()
   tab.click("Notebook")
   expect tab.is_visible("Nobody has said anything yet. Give them a minute.")
+  expect tab.texts(css("dialog h3")) == ["Every retort"]
   tab.click("Close")
   expect tab.count(css("dialog")) == 0
 }
@@ -21,6 +22,22 @@ test "it traces each of the week's retorts to its fate" {
     == ["Burst at Mimi", "Let out quietly", "Said at once", "Said at once", "Burst at Odile"]
   expect tab.texts(css("tbody td"))[..5]
     == ["Monday", "Bastien", "It came to you on a tray. I was carrying it.", "Credit", "3"]
+}
+
+test "it lists stopped slights and apologies, apart from the retorts" {
+  tab = survive_week()
+  tab.click("Notebook")
+  expect tab.texts(css("[aria-label='Stopped slights'] li")) == [
+    "Tuesday: Pim’s promise about Bench stopped the dry towel.",
+    "Wednesday: Bastien’s promise about Credit stopped the split custard.",
+    "Friday: Bastien’s promise about Credit stopped the soufflé.",
+    "Saturday: Odile’s promise about Hours stopped the birthday dinner.",
+    "Saturday: Mimi’s promise about Respect stopped the gold star.",
+  ]
+  expect tab.texts(css("[aria-label=Apologies] li")) == [
+    "Friday: Mimi, I’m sorry for what I said about the wedding tower.",
+    "Saturday: Pim, I’m sorry for what I said about the nickname.",
+  ]
 }
 
 test "a speech is copied just as it's shown" {

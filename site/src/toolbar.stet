@@ -29,7 +29,7 @@ pub view Toolbar() {
   }
   if @shows_notebook {
     <Leaf heading="Your notebook" class="broad" on.close={@shows_notebook = false}>
-      <Notebook ledger={state.current.ledger}/>
+      <Notebook ledger={state.current.ledger} memory={state.current.memory}/>
     </Leaf>
   }
 }
