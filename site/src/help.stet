@@ -1,7 +1,7 @@
 // The rules in full, and the keys.
 import widgets/shortcuts
 import ./rules/ending { Ending, heavy_limit, light_limit }
-import ./rules/game { Move, starting_goodwill }
+import ./rules/game { Move, apology_goodwill, kept_promise_goodwill, starting_goodwill }
 import ./rules/ledger { capacity }
 
 pub const commands = [
@@ -40,10 +40,34 @@ pub view Help() {
     "each that wasn’t. A sweeping accusation costs 1 more, unless two of its remarks were theirs."
   </p>
   <p>
+    <strong>"Speaking up gets a promise. "</strong>
+    "Say a retort, and its culprit promises to mind that subject, unless it ends the job. So does the "
+    "listener to an outburst whose verdict is above zero. Somebody who’s hurt, or already holds a "
+    "promise, makes no new one, and a quiet word that bursts nothing gets none."
+  </p>
+  <p>
+    <strong>"A promise stops one slight. "</strong>
+    "It’s their next on that subject, and its ticket is marked “Promised”. They catch themselves, "
+    "which earns {kept_promise_goodwill} goodwill, with no retort and no filling. A kindness doesn’t use "
+    "the promise up. An overfull éclair still bursts at them first, and then it depends on the verdict."
+  </p>
+  <p>
+    <strong>"People get hurt. "</strong>
+    "A verdict below zero hurts its listener. So does any retort to somebody who holds a promise, "
+    "whatever its subject: they were trying. Hurt cancels their promise, and their kindnesses earn "
+    "nothing. Other prices stay the same."
+  </p>
+  <p>
+    <strong>"Only an apology ends it. "</strong>
+    "Each evening, instead of a quiet word, you can apologize to one hurt person, for all that hurt "
+    "them. That earns {apology_goodwill} goodwill. It touches no subject, lets nothing out and restores no promise."
+  </p>
+  <p>
     <strong>"What you never said decides the ending. "</strong>
     "Survive with up to {light_limit} units left in all, and you’re “{Ending.light.title}”. With up "
     "to {heavy_limit}, you’re “{Ending.heavy.title}”. With more, or with any one éclair over "
-    "{capacity} units, you’re “{Ending.leaden.title}”."
+    "{capacity} units, you’re “{Ending.leaden.title}”. If anybody is still hurt, "
+    "“{Ending.light.title}” becomes “{Ending.heavy.title}”. Each coworker has a parting line, for what they remember."
   </p>
   <shortcuts.Sheet commands={commands}/>
 }

@@ -1,4 +1,4 @@
-import test_tabs { css }
+import test_tabs { css, open_tab }
 import ./playing { start }
 
 test "the rules sheet gives the numbers that the game is proved to use" with test_tabs {
@@ -20,4 +20,14 @@ test "it says that a hardened complaint can soften" with test_tabs {
   tab = start()
   tab.click("How to play")
   expect tab.has_text(css("dialog"), "can still soften when a remark is let out of its lump.")
+}
+
+test "it explains promises, hurt and apologies, as the first card does briefly" with test_tabs {
+  tab = open_tab("/")
+  for word in ["promise", "hurt", "apologize"] { expect tab.has_text(css(".story"), word) }
+  tab.click("How to play")
+  expect tab.has_text(css("dialog"), "They catch themselves, which earns 1 goodwill")
+  expect tab.has_text(css("dialog"), "A verdict below zero hurts its listener.")
+  expect tab.has_text(css("dialog"), "for all that hurt them. That earns 1 goodwill.")
+  expect tab.has_text(css("dialog"), "still hurt, “Light as choux” becomes “Holding together”.")
 }

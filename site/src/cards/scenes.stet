@@ -39,6 +39,11 @@ view Introduction() {
     "An éclair holds {units(capacity)}. Past that, it bursts at whoever next touches its subject, "
     "deserving or not. Get to Sunday night without using up anybody’s goodwill."
   </p>
+  <p>
+    <strong>"The kitchen remembers."</strong>
+    " Speaking up can get a promise, which stops a later slight. Snap at somebody who’s trying, or "
+    "burst unfairly, and they’re hurt until you apologize."
+  </p>
   <footer><CarryOn label="Tie your apron"/></footer>
 }
 
