@@ -4,6 +4,7 @@ import ../rules/kitchen { Person, Subject }
 import ../rules/ledger { capacity }
 import ../rules/lump { Remark }
 import ../rules/outburst { Outburst }
+import ../rules/price { retort_price }
 import ./deal { deal }
 
 type Style =
@@ -17,17 +18,20 @@ type Style =
   | thoughtful
   // Swallows what fits, and picks each evening's word with care.
   | candid
+  // Says just the retorts that will get a promise, and picks each evening's word or apology with
+  // care.
+  | bargaining
 
 fn worth(game: Game, remark: Remark) -> Int {
   lump = game.ledger.lump_with(remark.id) else return -9
   remark.slight.units + 2 * quiet_word_goodwill(lump.hardness(game.day))
 }
 
-// How good things would look after a quiet word. This uses only what a player can see that evening:
-// the éclairs, the goodwill and tomorrow's tickets.
-fn outlook(game: Game, remark: Remark) -> (Int, Int) {
+// How good things would look after a quiet word or an apology. This uses only what a player can see
+// that evening: the éclairs, the goodwill and tomorrow's tickets.
+fn outlook(game: Game, move: Move) -> (Int, Int) {
   var trial = copy game
-  expect trial.play(:confide(remark.id))
+  expect trial.play(move)
   while trial.phase is :brink(..) | :tirade(_) { expect trial.play(:carry_on) }
 
   var goodwills = Person.all.map(person => trial.goodwill(person))
@@ -44,6 +48,10 @@ fn outlook(game: Game, remark: Remark) -> (Int, Int) {
   (goodwills.sorted()[0], 2 * goodwills.sum() - trial.ledger.total_filling())
 }
 
+fn apologies(game: Game) -> List<Move> {
+  game.memory.hurt_people().map(person => Move.apologize(person))
+}
+
 fn choose(game: Game, style: Style) -> Move {
   match (game.phase, style) {
     (:choosing(_), :blunt) => :speak
@@ -52,9 +60,15 @@ fn choose(game: Game, style: Style) -> Move {
       fits = game.ledger.filling(slight.gripe.subject) + slight.units <= capacity
       if fits or game.goodwill(slight.culprit) <= slight.barb { :swallow } else { :speak }
     }
-    (:evening, :tactful | :candid) => {
-      best = game.ledger.held().max_by(remark => outlook(game, remark)) else return :carry_on
-      :confide(best.id)
+    (:choosing(slight), :bargaining) => if retort_price(game, slight).reaction is :promises(_) {
+      :speak
+    } else {
+      :swallow
+    }
+    (:evening, :tactful | :candid | :bargaining) => {
+      var moves = game.ledger.held().map(remark => Move.confide(remark.id))
+      if style == :bargaining { moves += apologies(game) }
+      moves.max_by(move => outlook(game, move)) else :carry_on
     }
     (:evening, :thoughtful) => {
       best = game.ledger.held().max_by(remark => worth(game, remark)) else return :carry_on
@@ -75,7 +89,8 @@ fn weeks_survived(style: Style, out_of: Size = 50) -> Int {
 }
 
 test "the first week can be survived, but not by saying everything or saying nothing" {
-  expect Style.all.filter(style => survives(1, style)) == [:tactful, :thoughtful, :candid]
+  expect Style.all.filter(style => survives(1, style))
+    == [:tactful, :thoughtful, :candid, :bargaining]
 }
 
 test "so can most shuffled weeks" {
@@ -86,7 +101,7 @@ test "so can most shuffled weeks" {
 
 test "each style survives as many weeks as README.md says" {
   set_time_limit(120s)
-  expect Style.all.map(style => weeks_survived(style, out_of: 500)) == [0, 88, 426, 382, 450]
+  expect Style.all.map(style => weeks_survived(style, out_of: 500)) == [0, 88, 426, 382, 450, 442]
 }
 
 // Searches for any way through to the contract.
@@ -95,7 +110,8 @@ fn can_survive(game: Game) -> Bool {
 
   var moves: List<Move> = [:swallow, :speak, :carry_on]
   if game.phase == :evening {
-    moves = game.ledger.held().reversed().map(remark => Move.confide(remark.id)) + moves
+    moves =
+      game.ledger.held().reversed().map(remark => Move.confide(remark.id)) + apologies(game) + moves
   }
 
   moves.any(move => {
