@@ -74,8 +74,8 @@ pub fn answer(tab: BrowserTab, choices: Str) {
 
 pub fn work_day(tab: BrowserTab, choices: Str, topic: Str) {
   answer(tab, choices)
-  while tab.count(css(".topics .choice")) == 0 { carry_on(tab) }
-  tab.click(css(".topics .choice", showing: topic))
+  while tab.count(css(".topic, .apology")) == 0 { carry_on(tab) }
+  tab.click(css(".topic, .apology", showing: topic))
 }
 
 pub fn survive_week() -> BrowserTab {

@@ -55,7 +55,7 @@ i { font-style: normal; color: var(--raspberry) }
   min-width: 6.6rem;
   padding: 0.15rem 0.8rem 0.15rem 0.15rem;
   background: var(--paper);
-  border-radius: 2rem;
+  border-radius: 1.7rem 1rem 1rem 1.7rem;
   box-shadow: 0 2px 3px #3a221830;
 }
 

@@ -11,27 +11,31 @@ import ./parts { CarryOn, Change, Consequences, Line, MoveButton, OwnLine }
 
 pub view Evening(game: Game) {
   held = game.ledger.held()
+  hurt = game.memory.hurt_people()
 
   <header>
     <h2>"Closing time"</h2>
-    <p class="setting">{prospect(held.size, game.memory.hurt_people().size)}</p>
+    <p class="setting">{prospect(held.size, hurt.size)}</p>
   </header>
   <div class="topics">
-    for person in Person.all {
-      topics = held.filter(remark => remark.slight.culprit == person)
-      if topics.is_empty() and not game.memory.is_hurt(person) { continue }
-
+    for person in Person.all if held.any(remark => remark.slight.culprit == person) {
       <div class="confidant" role="group" aria-label="A word with {person.label}">
         <Portrait person={person} mood={:calm}/>
         <span class="caption {person.name}">{person.label}</span>
         <div>
-          if game.memory.is_hurt(person) { <Apologize person={person}/> }
-          for remark in topics { <Topic game={game} remark={remark}/> }
+          for remark in held if remark.slight.culprit == person {
+            <Topic game={game} remark={remark}/>
+          }
         </div>
       </div>
     }
   </div>
-  <footer><MoveButton move={:carry_on} class="carry-on">"Just go home"</MoveButton></footer>
+
+  // The apologies are down here so that they can't scroll out of sight among the topics.
+  <footer>
+    for person in hurt { <Apologize person={person}/> }
+    <MoveButton move={:carry_on} class="carry-on">"Just go home"</MoveButton>
+  </footer>
 }
 
 table prospect(topics: Size, hurt_people: Size) -> Str {

@@ -127,10 +127,11 @@ fn check_busy_evening(save: Str, topics: Int) {
 
   expect tab.count(css(".topic")) == topics
   buttons = tab.texts(css(".choice")).map(text => css(".choice", text: text))
-  for button in buttons {
+  for at, button in buttons {
     tab.press("tab")
     expect tab.is_focused(button)
-    expect tab.bounding_box(button).overlaps(tab.bounding_box(css(".topics")))
+    place = if at < topics { css(".topics") } else { css(".story footer") }
+    expect tab.bounding_box(button).overlaps(tab.bounding_box(place))
   }
 
   // The pointer can't hover over a button that's covered or cut off.
@@ -163,6 +164,12 @@ test "so does the busiest evening that's known" {
 test "so does one with apologies too" {
   set_time_limit(120s)
   check_busy_evening(save_on_evening(257, :sunday, []), 17)
+}
+
+test "a topic's warning that it ends the job is at the top of its button" {
+  tab = open_save(save_on_evening(257, :sunday, []))
+  tab.set_reduced_motion(true)
+  expect tab.bounding_boxes(css(".last-straw"))[0].y < tab.bounding_boxes(css(".fatal b"))[0].y
 }
 
 test "an apology ends the hurt, lets nothing out, and takes the evening" {
