@@ -4,7 +4,7 @@ import ./kitchen { Day, Person, Slight, Subject }
 import ./laws
 import ./ledger { Ledger }
 import ./lump { Hardness, Remark }
-import ./memory { Apology, Memory, Reaction }
+import ./memory { Apology, Memory, Reaction, Stop }
 import ./outburst { Outburst }
 import ./week { Kindness, Scene, Week }
 
@@ -58,6 +58,7 @@ pub type Game {
       and every earlier in 0..later { Int(@ledger.remarks[earlier].day) <= Int(remark.day) }
   }
   claim laws.is_on_script(self)
+  claim if @phase is :tirade(outburst) { outburst.day == @day }
   // Somebody's goodwill can only be gone while the player is seeing why, or has been let go for it.
   claim match @phase {
     :spoke(..) | :reckoning(..) | :confided(..) => true
@@ -69,6 +70,10 @@ pub fn Game.new(week: Week) -> Game {
   claim result.week == week and result.day == :monday and result.phase == :morning
   claim result.ledger.remarks.is_empty() and result.ledger.outbursts.is_empty()
   claim every person: Person { result.goodwill(person) == 5 }
+  claim result.memory.stops.is_empty() and result.memory.apologies.is_empty()
+  claim every person: Person {
+    result.memory.promise(person) is none and not result.memory.is_hurt(person)
+  }
 
   Game { week }
 }
@@ -187,6 +192,61 @@ pub fn Game.play(edit self, move: Move) -> Bool {
       @goodwill(person)
         == (old self).goodwill(person) + laws.goodwill_due(old self, move, @phase, person)
     }
+  }
+
+  // Promises and wounds come and go just as they're due to.
+  claim if result {
+    every person: Person {
+      @memory.promise(person) == laws.promise_due(old self, move, @phase, person)
+    }
+  }
+
+  claim every person: Person {
+    if result and move != :apologize(person) {
+      @memory.wounds(person)
+        == (old @memory).wounds(person) + laws.wounds_due(old self, move, person)
+    }
+  }
+
+  // A card tells the truth about them.
+  claim if result and @phase is :spoke(slight, reaction) {
+    laws.describes(reaction, old self, self, slight.culprit)
+  }
+
+  claim if result and @phase is :reckoning(outburst, reaction) {
+    laws.describes(reaction, old self, self, outburst.listener)
+  }
+
+  // A slight is stopped just when there's a promise for it. That's used up, and nothing gets into
+  // the ledger, from which the éclairs, the tally and the accusations are all made.
+  claim if result and @phase is :choosing(slight) | :stopped(slight) {
+    @phase == laws.slight_due(old self, slight)
+  }
+
+  claim if result and @phase is :stopped(slight) {
+    @memory.promise(slight.culprit) is none
+      and identical(@ledger, old @ledger)
+      and @memory.stops == old @memory.stops + [Stop { day: @day, slight }]
+  } else {
+    @memory.stops == old @memory.stops
+  }
+
+  // Hurt ends only by an apology to that person.
+  claim every person: Person {
+    if (old @memory).is_hurt(person) and not @memory.is_hurt(person) { move == :apologize(person) }
+  }
+
+  // An apology takes all that person's wounds, and leaves none for another. It lets nothing out.
+  claim if result and move is :apologize(person) {
+    @phase is :apologized(apology)
+      and apology.person == person
+      and apology.day == @day
+      and apology.wounds == (old @memory).wounds(person)
+      and @memory.wounds(person).is_empty()
+      and @memory.apologies == old @memory.apologies + [apology]
+      and identical(@ledger, old @ledger)
+  } else {
+    @memory.apologies == old @memory.apologies
   }
 
   // The player is let go just when somebody has no goodwill left. Otherwise the week goes on.

@@ -4,6 +4,7 @@
 import ./game { Game, Move, Phase }
 import ./kitchen { Day, Person, Slight, Subject }
 import ./lump { Fate, Hardness, Lump, Remark }
+import ./memory { Reaction, Wound }
 import ./outburst { Outburst }
 
 // A retort can always go either way. On any evening, any held remark can be raised, or any hurt
@@ -53,6 +54,46 @@ pub spec fn goodwill_due(game: Game, move: Move, next: Phase, person: Person) ->
     (_, _, :stopped(slight)) if slight.culprit == person => 1
     (_, :apologize(offended), _) if offended == person => 1
     else => 0
+  }
+}
+
+// What the move should add to the things that have hurt one person: a verdict below zero, or any
+// retort while they hold a promise.
+pub spec fn wounds_due(game: Game, move: Move, person: Person) -> [Wound] {
+  is_trying = game.memory.promise(person) is not none
+  match (game.phase, move) {
+    (:choosing(slight), :speak) if slight.culprit == person and is_trying => [:retort(slight)]
+    (:tirade(outburst), _) if outburst.listener == person and outburst.goodwill() < 0 => [
+      :outburst(outburst.subject, game.day),
+    ]
+    else => []
+  }
+}
+
+// The promise that one person should hold, when the move leads to the phase `next`.
+pub spec fn promise_due(game: Game, move: Move, next: Phase, person: Person) -> Subject? {
+  if game.memory.is_hurt(person) or not wounds_due(game, move, person).is_empty() { return none }
+  if next is :stopped(slight) and slight.culprit == person { return none }
+  if game.memory.promise(person) is some(held) { return held }
+
+  match (game.phase, move) {
+    (:choosing(slight), :speak)
+      if slight.culprit == person and game.goodwill(person) - slight.barb > 0 =>
+        slight.gripe.subject
+    (:tirade(outburst), _) if outburst.listener == person and outburst.goodwill() > 0 =>
+      outburst.subject
+    else => none
+  }
+}
+
+// Whether a reaction tells the truth about what has changed in one person's memory.
+pub spec fn describes(reaction: Reaction, before: Game, after: Game, person: Person) -> Bool {
+  (was, now) = (before.memory, after.memory)
+  match reaction {
+    :unmoved =>
+      now.promise(person) == was.promise(person) and now.wounds(person) == was.wounds(person)
+    :promises(subject) => was.promise(person) is none and now.promise(person) == subject
+    :hurt(wound) => now.wounds(person) == was.wounds(person) + [wound]
   }
 }
 

@@ -23,6 +23,10 @@ pub type Memory {
   pub readonly stops: List<Stop>,
   pub readonly apologies: List<Apology>,
 }
+  // Nobody is hurt by nothing.
+  claim every _, stance in @stances {
+    if stance is :hurt(wounds) { not wounds.is_empty() }
+  }
 
 pub fn Memory.new() -> Memory { Memory { stances: Map(), stops: [], apologies: [] } }
 
@@ -40,7 +44,13 @@ pub fn Memory.wounds(self, person: Person) -> List<Wound> {
   if @stance(person) is :hurt(wounds) { wounds } else { [] }
 }
 
-pub fn Memory.is_hurt(self, person: Person) -> Bool { not @wounds(person).is_empty() }
+pub fn Memory.is_hurt(self, person: Person) -> Bool {
+  // The laws call this too, so it needs claims of its own.
+  claim result == (@wounds(person).size > 0)
+  claim if result { @promise(person) is none }
+
+  not @wounds(person).is_empty()
+}
 
 pub fn Memory.hurt_people(self) -> List<Person> { Person.all.filter(person => @is_hurt(person)) }
 

@@ -1,6 +1,7 @@
 // What a retort or a quiet word will bring, worked out before it's said.
 import ./game { Game, Move, quiet_word_goodwill }
 import ./kitchen { Person, Slight }
+import ./laws
 import ./memory { Reaction }
 import ./outburst { Outburst }
 
@@ -43,9 +44,27 @@ pub proof fn quiet_word_brings_its_price(game: Game, id: Int) {
     }
   }
 
+  claim if quiet_word_price(game, id) returns price and heard_out(game, id) returns heard {
+    laws.describes(price.reaction, game, heard, listener)
+  }
+
   // Nobody loses the job unwarned, or is warned for nothing.
   claim if quiet_word_price(game, id) returns price
       and played(heard_out(game, id), :carry_on) returns next {
+    (next.phase is :dismissed(_)) == price.ends_job
+  }
+}
+
+pub proof fn retort_brings_its_price(game: Game, slight: Slight) {
+  require game.phase == :choosing(slight)
+
+  spec price = retort_price(game, slight)
+  claim if played(game, :speak) returns said {
+    said.goodwill(slight.culprit) == game.goodwill(slight.culprit) + price.goodwill
+      and laws.describes(price.reaction, game, said, slight.culprit)
+  }
+
+  claim if played(played(game, :speak), :carry_on) returns next {
     (next.phase is :dismissed(_)) == price.ends_job
   }
 }
