@@ -12,6 +12,9 @@ test "a week that's survived accounts for every unit" {
   expect tab.texts(css(".amount")) == ["0 of 8", "5 of 8", "2 of 8", "0 of 8"]
   expect tab.texts(css(".goodwill")) == ["6", "5", "6", "3"]
 
+  // Pim kept a promise too, but the apology comes first.
+  expect tab.has_text(css(".parting.pim"), "Nobody’s said sorry to me before")
+
   tab.click("Work a different week")
   tab.click("Start that week")
   expect tab.texts(css(".goodwill")) == ["5", "5", "5", "5"] and tab.count(css(".dollop")) == 0
