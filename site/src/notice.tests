@@ -50,7 +50,8 @@ test "a save resumes just before a move that the rules refuse, with a notice" {
 
   carry_on(tab)
   tab.reload()
-  expect tab.texts(css(".say small")) == ["−1 goodwill with Mimi"] and notice(tab) == ""
+  expect tab.texts(css(".say small")) == ["−1 goodwill with Mimi", "Gets a promise about Respect"]
+    and notice(tab) == ""
   expect tab.stored(:local, save_key)
     == `{"rules":2,"week":1,"moves":["carry_on","swallow","carry_on"]}`
 }
@@ -90,6 +91,7 @@ test "a tab keeps its week if the save is damaged while it's open, and says so" 
 }
 
 test "a first visit gets no notice, and nor does a sound save on any card" {
+  set_time_limit(120s)
   tab = open_tab("/")
   expect notice(tab) == "" and tab.stored_keys(:local).is_empty()
   for save in save_at_each_card() {

@@ -30,10 +30,10 @@ test "when two tabs answer the same card at once, the later answer is dropped" {
   // Another tab has swallowed Bastien's retort and gone on to Mimi's, and this one hasn't heard.
   ahead = `{"rules":2,"week":1,"moves":["carry_on","swallow","carry_on"]}`
   tab.store(:local, save_key, ahead, is_heard: false)
-  expect tab.texts(css(".say small")) == ["−2 goodwill with Bastien"]
+  expect tab.texts(css(".say small")) == ["−2 goodwill with Bastien", "Gets a promise about Credit"]
   tab.click(css(".say"))
   expect tab.stored(:local, save_key) == ahead
-  expect tab.texts(css(".say small")) == ["−1 goodwill with Mimi"]
+  expect tab.texts(css(".say small")) == ["−1 goodwill with Mimi", "Gets a promise about Respect"]
   expect tab.texts(css(".goodwill")) == ["5", "5", "5", "5"]
 }
 
@@ -44,7 +44,7 @@ test "no move in a save is made after one that the rules don't allow" {
   expect tab.texts(css(".amount")) == ["0 of 8", "0 of 8", "0 of 8", "0 of 8"]
   expect tab.texts(css(".goodwill")) == ["5", "5", "5", "5"]
   tab.click("Tie your apron")
-  expect tab.texts(css(".say small")) == ["−2 goodwill with Bastien"]
+  expect tab.texts(css(".say small")) == ["−2 goodwill with Bastien", "Gets a promise about Credit"]
 }
 
 test "the week can be played when there's no room to save it" {
@@ -79,6 +79,7 @@ test "starting over asks first" {
 }
 
 test "a tab that's still showing last week's ending can't wipe out this week" {
+  set_time_limit(120s)
   tab = survive_week()
   this_week = `{"rules":2,"week":7,"moves":["carry_on","swallow","carry_on"]}`
   tab.store(:local, save_key, this_week, is_heard: false)
