@@ -25,6 +25,7 @@ div.delivery { margin: -1.25rem -1.5rem 0 }
 .delivery p:nth-child(4) { --beat: 3 }
 .delivery p:nth-child(5) { --beat: 4 }
 .delivery p:nth-child(6) { --beat: 5 }
+.delivery p:nth-child(7) { --beat: 6 }
 
 .point { padding: 0.45rem 0.9rem 0.55rem; font-size: 1.125rem; background: #fde6e2; border-radius: 0.6rem }
 .point b { display: block; font: 700 0.8125rem/1.5 var(--font-label); color: var(--raspberry) }

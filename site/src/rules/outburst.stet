@@ -16,6 +16,15 @@ pub data Verdict {
 
 pub fn Outburst.units(self) -> Int { @accusations.sum(accusation => accusation.units()) }
 
+// The listener's own slight with the most units, and the earliest of equals. It's only looked for
+// in this outburst, since any other has been aired already, and mustn't burst again.
+pub fn Outburst.worst_offense(self) -> Remark? {
+  @accusations
+    .flat_map(accusation => accusation.remarks)
+    .filter(remark => remark.slight.culprit == @listener)
+    .min_by(remark => (-remark.slight.units, remark.id))
+}
+
 pub fn Outburst.verdict(self, accusation: Lump) -> Verdict {
   // Listeners own up to all that they did, and to nothing that anyone else did.
   claim every remark: Remark {

@@ -5,7 +5,7 @@ import ../rules/lump { Lump }
 import ../rules/outburst { Outburst }
 import ./prose { capitalized, listed }
 
-pub data Tirade { opening: Text, passages: List<Passage>, closing: Text }
+pub data Tirade { opening: Text, address: Text, passages: List<Passage>, closing: Text }
 
 // One accusation. It ends with the retort that was hardest to swallow.
 pub data Passage { lead_in: Text, charge: Text, evidence: Text, retort: Text }
@@ -40,7 +40,12 @@ pub fn compose(outburst: Outburst) -> Tirade {
   }
 
   last = outburst.accusations.last() else panic("an outburst has no accusation")
-  Tirade { opening: opening(outburst.subject), passages, closing: closing(last.gripe) }
+  Tirade {
+    opening: opening(outburst.subject),
+    address: address(outburst),
+    passages,
+    closing: closing(last.gripe),
+  }
 }
 
 pub fn Tirade.transcript(self) -> Text {
@@ -49,7 +54,14 @@ pub fn Tirade.transcript(self) -> Text {
     "{heading.trim()}\n{passage.evidence} {passage.retort}\n"
   })
 
-  "{@opening}\n{middle.join("")}{@closing}"
+  "{@opening}\n{@address}\n{middle.join("")}{@closing}"
+}
+
+// The one line that's for this listener alone.
+fn address(outburst: Outburst) -> Text {
+  name = outburst.listener.label
+  worst = outburst.worst_offense() else return "You’ll do, {name}. You’re nearest."
+  "Don’t think that I’ve forgotten {worst.slight.words.matter}, {name}."
 }
 
 // What a lump has come to mean. The harder it is, the less that has to do with what happened.

@@ -1,3 +1,4 @@
+import ../rules/kitchen { Person }
 import ../rules/ledger { Ledger }
 import ../rules/samples { credit_outburst, slight }
 
@@ -73,4 +74,47 @@ test "a complaint about Jo's name that's been aired doesn't come back in a speec
 
   speech = compose(ledger.burst(:respect, :bastien, :tuesday)).transcript()
   expect not speech.contains("My name is JO")
+}
+
+test "each listener hears their own worst slight, or that they're nearest" {
+  expect Person.all.map(person => compose(credit_outburst(person, :wednesday)).address) == [
+    "Don’t think that I’ve forgotten the order, Odile.",
+    "Don’t think that I’ve forgotten the glaze, Bastien.",
+    "Don’t think that I’ve forgotten the window, Mimi.",
+    "You’ll do, Pim. You’re nearest.",
+  ]
+}
+
+test "of equal slights on one day, the first is named, though its accusation comes second" {
+  var ledger = Ledger()
+  ledger.swallow(slight(:odile, :blaming, 4, "order"), :monday)
+  ledger.swallow(slight(:mimi, :stealing, 3, "window"), :monday)
+  ledger.swallow(slight(:mimi, :blaming, 3, "cake"), :monday)
+  if not ledger.is_overfull(:credit) { panic("ten units should be too many") }
+
+  expect compose(ledger.burst(:credit, :mimi, :monday)).address
+    == "Don’t think that I’ve forgotten the window, Mimi."
+}
+
+test "a worse slight isn't named once it's been said, let out quietly or burst" {
+  var ledger = Ledger()
+  for _ in 0..3 { ledger.swallow(slight(:pim, :dumping, 4, "pans"), :monday) }
+  if not ledger.is_overfull(:bench) { panic("twelve units should be too many") }
+  _ = ledger.burst(:bench, :mimi, :monday)
+  ledger.swallow(slight(:pim, :borrowing, 4, "whisk"), :tuesday)
+  expect ledger.confide(3)
+  ledger.speak(slight(:pim, :dumping, 4, "bucket"), :wednesday)
+  ledger.speak(slight(:mimi, :dumping, 4, "cups"), :wednesday)
+
+  ledger.swallow(slight(:pim, :borrowing, 1, "towel"), :thursday)
+  for _ in 0..2 {
+    ledger.swallow(slight(:odile, :dumping, 4, "taxes"), :thursday)
+  }
+
+  if not ledger.is_overfull(:bench) { panic("nine units should be too many") }
+
+  outburst = ledger.burst(:bench, :pim, :thursday)
+  expect compose(outburst).address == "Don’t think that I’ve forgotten the towel, Pim."
+  expect compose(Outburst { ..outburst, listener: :mimi }).address
+    == "You’ll do, Mimi. You’re nearest."
 }

@@ -53,6 +53,7 @@ const neutral: List<Text> = [
   "Step away from the bench.", "No.", "Further.",
   "Have you got a minute?", "Of course you have.", "It’s one of mine.",
   "Look at me.", "No, at me.", "The one inside the apron.",
+  "You’ll do, Pim.", "You’re nearest.",
   "And another thing!", "Do you know what I nearly said?", "And did I say this?", "I did not:",
 ]
 

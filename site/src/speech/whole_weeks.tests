@@ -67,6 +67,23 @@ fn check_particulars(outburst: Outburst, swallowed: [Grievance], today: Day) {
   }
 }
 
+// The list is in the order that things happened, and has nothing that's been aired.
+fn check_address(outburst: Outburst, swallowed: [Slight]) {
+  name = outburst.listener.label
+  var due = "You’ll do, {name}. You’re nearest.", most = 0
+  for slight in swallowed {
+    is_theirs = slight.culprit == outburst.listener and slight.gripe.subject == outburst.subject
+    if is_theirs and slight.units > most {
+      due = "Don’t think that I’ve forgotten {slight.words.matter}, {name}."
+      most = slight.units
+    }
+  }
+
+  lines = compose(outburst).transcript().lines().map(line => "{line}")
+  expect lines[1] == due
+  expect lines.count(line => line.starts_with("You’ll do") or line.starts_with("Don’t think")) == 1
+}
+
 test "a speech and its answer name just what was swallowed and not yet aired" {
   var rng = random.new(1), outbursts = 0
   for week in 1..=40 {
@@ -79,6 +96,7 @@ test "a speech and its answer name just what was swallowed and not yet aired" {
       } else if game.phase is :tirade(outburst) {
         check_words(outburst, swallowed.map(held => held.slight))
         check_particulars(outburst, swallowed, game.day)
+        check_address(outburst, swallowed.map(held => held.slight))
         swallowed.retain(held => held.slight.gripe.subject != outburst.subject)
         outbursts += 1
       } else if game.phase is :confided(aired, _) {
