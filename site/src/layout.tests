@@ -1,6 +1,7 @@
 import test_tabs { css, open_tab }
 import ./playing { open_save, save_key }
-import ./saves { save_at_each_card, save_on_evening }
+import ./rules/kitchen { Day, Subject }
+import ./saves { save_at_each_card, save_on_evening, save_when }
 
 // The page clips whatever runs off its side, so each box of words has to be asked.
 const boxes: List<Text> = [
@@ -37,4 +38,29 @@ test "four promises fit beside the tickets, and on a phone" with test_tabs {
   expect tab.bounding_box(css(".rail ul")).y == tab.bounding_box(css(".rail ol")).y
   tab.resize(320, 568)
   expect not tab.overflows_horizontally(css(".standing"))
+}
+
+// The last was the longest in a search of 60,000 weeks, and the one before it has a long charge.
+const long_speeches: List<(Int, Day, Subject)> = [
+  (15, :friday, :bench),
+  (54_985, :thursday, :credit),
+  (55_581, :friday, :hours),
+]
+
+test "a long speech, “Breathe” and the éclairs' labels are all in sight" with test_tabs {
+  set_time_limit(120s)
+  (week, day, subject) = long_speeches[each(0..long_speeches.size)]
+  save = save_when(week, [], game => game.day == day and game.outburst()?.subject == subject)
+
+  // A move that's refused puts a notice above the card.
+  has_notice = each(false, true)
+  tab = open_save(if has_notice { save.replace("]", `,"speak"]`) } else { save })
+  tab.set_reduced_motion(true)
+  tab.resize(1280, 800)
+  expect tab.is_visible(css(".notice")) == has_notice
+
+  parts = tab.bounding_boxes(css(".speech p")) + [tab.bounding_box("Breathe")]
+  labels = tab.bounding_boxes(css(".place h2, .amount"))
+  expect parts.size == 8 and labels.size == 8
+  expect (parts + labels).filter(box => box.y < 0.0 or box.y + box.height > 800.0) == []
 }

@@ -38,7 +38,7 @@ pub view Speech(outburst: Outburst) {
 
   <blockquote class="speech">
     <p>{speech.opening}</p>
-    <p class="address">{speech.address}</p>
+    <p>{speech.address}</p>
     for at, passage in speech.passages key at {
       <p class="charge">"{passage.lead_in} {passage.charge}"</p>
       <p class="evidence">"{passage.evidence} " <em>{passage.retort}</em></p>
