@@ -177,6 +177,20 @@ pub proof fn nothing_bursts_again(ledger: Ledger, first: Int, second: Int, id: I
   claim if mentions(ledger.outbursts[second], id) { first == second }
 }
 
+// Nobody is reminded of somebody else's slight, or of one that was aired in any other way.
+pub proof fn only_their_own_unaired_slight_is_named(ledger: Ledger, number: Int) {
+  require 0 <= number < ledger.outbursts.size
+
+  spec outburst = ledger.outbursts[number]
+  claim if outburst.worst_offense() is some(worst) {
+    ledger.remarks.get(worst.id) is some(entry)
+      and entry.slight == worst.slight
+      and entry.slight.culprit == outburst.listener
+      and entry.slight.gripe.subject == outburst.subject
+      and entry.fate == :burst(number)
+  }
+}
+
 spec fn mentions(outburst: Outburst, id: Int) -> Bool {
   any accusation in outburst.accusations {
     any remark in accusation.remarks { remark.id == id }

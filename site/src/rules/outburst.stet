@@ -19,6 +19,22 @@ pub fn Outburst.units(self) -> Int { @accusations.sum(accusation => accusation.u
 // The listener's own slight with the most units, and the earliest of equals. It's only looked for
 // in this outburst, since any other has been aired already, and mustn't burst again.
 pub fn Outburst.worst_offense(self) -> Remark? {
+  claim if result is some(worst) {
+    worst.slight.culprit == @listener
+      and any accusation in @accusations { accusation.remarks.has(worst) }
+  }
+
+  // None of theirs is passed over. Remarks are numbered in the order that they happened.
+  claim every accusation in @accusations {
+    every other in accusation.remarks {
+      if other.slight.culprit == @listener {
+        result is some(worst)
+          and other.slight.units <= worst.slight.units
+          and (other.slight.units < worst.slight.units or worst.id <= other.id)
+      }
+    }
+  }
+
   @accusations
     .flat_map(accusation => accusation.remarks)
     .filter(remark => remark.slight.culprit == @listener)

@@ -28,6 +28,14 @@ pub fn compose(outburst: Outburst) -> Tirade {
     }
   }
 
+  // It names the listener, with their worst offense if they have one.
+  spec name = outburst.listener.label
+  claim if outburst.worst_offense() is some(worst) {
+    result.address == "Don’t think that I’ve forgotten {worst.slight.words.matter}, {name}."
+  } else {
+    result.address == "You’ll do, {name}. You’re nearest."
+  }
+
   var passages = List<Passage>()
   for at, lump in outburst.accusations {
     heaviest = lump.remarks.max_by(remark => remark.slight.units) else panic("a lump is empty")
