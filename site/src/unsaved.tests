@@ -1,6 +1,6 @@
 // What the page says while its week isn't saved.
 import test_tabs { BrowserTab, css, open_tab }
-import ./playing { carry_on, save_key, swallow }
+import ./playing { carry_on, choose_week, save_key, start, start_over, swallow }
 
 with test_tabs
 
@@ -50,4 +50,50 @@ test "it stays until a reload if another tab saves first, and that tab's save is
   first.reload()
   expect first.texts(css(".amount")) == ["0 of 8", "0 of 8", "0 of 8", "0 of 8"]
   expect first.texts(css(".goodwill"))[1] == "3" and first.count(css(".notice")) == 0
+}
+
+type Step = move | restart | other_week | reload | fill | free | other_tab_saves(is_heard: Bool)
+type Steps = List<Step> where it.size <= 16
+
+fn take_step(tab: BrowserTab, step: Step, new_week: Int) {
+  match step {
+    :move => tab.click(css(".swallow, .carry-on"))
+    :restart => start_over(tab)
+    :other_week => choose_week(tab, "{new_week}")
+    :reload => tab.reload()
+    :fill => tab.set_storage_full(true)
+    :free => tab.set_storage_full(false)
+    :other_tab_saves(is_heard) =>
+      tab.store(:local, save_key, "\{\"rules\":2,\"week\":{new_week}}", is_heard: is_heard)
+  }
+}
+
+fn place_in_story(tab: BrowserTab) -> List<Text> { tab.texts(css(".week, .story, .amount")) }
+
+// A tab that's freshly loaded shows what's really saved, so this takes nothing on the page's word.
+test "the notice shows just when a reload would lose what the player has done" (steps: Steps) {
+  set_time_limit(300s)
+  (tab, witness) = (start(), open_tab("/"))
+  var is_full = false, has_missed_save = false, is_unsaved = false
+  for at, step in steps {
+    before = tab.stored(:local, save_key)
+    take_step(tab, step, 100 + at)
+    match step {
+      :fill | :free => is_full = step == :fill
+      :other_tab_saves(is_heard) => has_missed_save = is_unsaved or not is_heard
+      :reload => (has_missed_save, is_unsaved) = (false, false)
+      :move | :restart | :other_week => {
+        witness.reload()
+        is_unsaved = place_in_story(tab) != place_in_story(witness)
+        if has_missed_save {
+          expect tab.stored(:local, save_key) == before
+          has_missed_save = is_unsaved
+        } else {
+          expect is_full or not is_unsaved
+        }
+      }
+    }
+
+    expect says_unsaved(tab) == is_unsaved
+  }
 }
