@@ -6,3 +6,5 @@
   border: 2px solid var(--ink);
   border-radius: 0.8rem;
 }
+
+#unsaved { scroll-margin-top: 0.5rem }

@@ -1,9 +1,27 @@
-// Tells the player that their save is damaged or out of date, until they save a sound one.
+// Tells the player that their save is damaged, out of date or behind their moves, until they save a
+// sound one.
 import ./state { Damage }
 
 pub view Notice() {
+  // In a small window, a new card can scroll what's above it out of sight.
+  task stay_in_sight {
+    run while state.is_unsaved
+    restart on state.progress
+
+    Window.scroll_into_view("unsaved")
+  }
+
   <div id="notice" role="alert">
     if state.damage is some(damage) { <p class="notice">{explain(damage)}</p> }
+  </div>
+
+  // This isn't part of the card's description, or a screen reader would repeat it at every move.
+  <div id="unsaved" role="alert">
+    if state.is_unsaved {
+      <p class="notice">
+        "Your moves aren’t being saved, and a reload would lose them. Storage may be full, or another tab may have saved first."
+      </p>
+    }
   </div>
 }
 

@@ -1,5 +1,5 @@
 import test_tabs { BrowserTab, css, open_blank_tab, open_tab }
-import ./playing { carry_on, choose_week, save_key, start, start_over }
+import ./playing { carry_on, choose_week, save_key, says_unsaved, start, start_over }
 import ./saves { save_at_each_card }
 
 with test_tabs
@@ -70,7 +70,7 @@ test "they end it when there's no room to save, too" {
   tab = open_damaged(each(unreadable, refused, outdated))
   tab.set_storage_full(true)
   press(tab, each(Press.all))
-  expect notice(tab) == ""
+  expect tab.count(css(".notice")) == 1 and says_unsaved(tab)
 }
 
 test "a tab that shows a damaged save can't overwrite a week that it has missed" {

@@ -33,6 +33,10 @@ pub fn stances(tab: BrowserTab) -> List<Text> {
   Person.all.map(person => tab.texts(css(".standing.{person.name} .stance")).join(" "))
 }
 
+pub fn says_unsaved(tab: BrowserTab) -> Bool {
+  tab.texts(css("[role=alert] .notice")).any(text => text.contains("aren’t being saved"))
+}
+
 pub fn carry_on(tab: BrowserTab, times: Int = 1) {
   for _ in 0..times { tab.click(css(".carry-on")) }
 }

@@ -5,7 +5,7 @@ import ./rules/game { Game, Move, Phase }
 import ./rules/kitchen { Day, Person }
 import ./script/deal { deal }
 
-fn save_text(week: Int, moves: List<Move>) -> Text {
+pub fn save_text(week: Int, moves: List<Move>) -> Text {
   "\{\"rules\":2,\"week\":{week},\"moves\":{json.encode(moves)}}"
 }
 

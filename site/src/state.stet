@@ -13,7 +13,7 @@ const current_rules = 2
 data Save { rules: Int = 1, week: Int = 1, moves: List<Move> = [] }
 Save is Json
 
-live save = storage.slot("everything-you-didnt-say", Save {})
+live save = storage.slot("everything-you-didnt-say", Save {}, shows_notice: false)
 live is_outdated = @save.value.rules != current_rules and not @save.value.moves.is_empty()
 live replayed = replay(deal(@week), if @is_outdated { [] } else { @save.value.moves })
 
@@ -21,6 +21,7 @@ pub live week = @save.value.week
 pub live progress = (@week, @replayed.moves_made)
 pub live current = @replayed.game
 pub live damage = find_damage()
+pub live is_unsaved = @save.has_failed
 
 pub type Damage =
   | unreadable
@@ -33,8 +34,8 @@ fn find_damage() -> Damage? {
   if @is_outdated { return :changed_rules }
   if @replayed.moves_made < @save.value.moves.size { return :refused_move }
 
-  // If a save has failed since, the player has moved on, and the slot has a notice of its own.
-  if not @save.is_unreadable or @save.has_failed { return none }
+  // If a save has failed since, the player has moved on, and is told that instead.
+  if not @save.is_unreadable or @is_unsaved { return none }
   if @save.value == Save {} { :unreadable } else { :remembered }
 }
 

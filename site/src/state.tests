@@ -1,5 +1,7 @@
 import test_tabs { BrowserTab, css, open_tab }
-import ./playing { choose_week, open_save, save_key, start, start_over, survive_week, swallow }
+import ./playing {
+  choose_week, open_save, save_key, says_unsaved, start, start_over, survive_week, swallow,
+}
 import ./saves { save_at_each_card }
 
 with test_tabs
@@ -135,5 +137,5 @@ test "a tab whose last save failed can't overwrite a week that it has missed" {
   for _ in 0..2 { start_over(tab) }
   choose_week(tab, "12")
   expect tab.stored(:local, save_key) == unseen
-  expect tab.is_visible("Your changes couldn't be saved on this device.")
+  expect says_unsaved(tab)
 }

@@ -1,12 +1,10 @@
 // What the page says while its week isn't saved.
+import random
 import test_tabs { BrowserTab, css, open_tab }
-import ./playing { carry_on, choose_week, save_key, start, start_over, swallow }
+import ./playing { carry_on, choose_week, save_key, says_unsaved, start, start_over, swallow }
+import ./saves { save_text }
 
 with test_tabs
-
-fn says_unsaved(tab: BrowserTab) -> Bool {
-  tab.texts(css("[role=alert] .notice")).any(text => text.contains("aren’t being saved"))
-}
 
 fn start_with_no_room() -> BrowserTab {
   tab = open_tab("/")
@@ -52,8 +50,32 @@ test "it stays until a reload if another tab saves first, and that tab's save is
   expect first.texts(css(".goodwill"))[1] == "3" and first.count(css(".notice")) == 0
 }
 
+test "a new card isn't described by it, which would announce it at every move" {
+  tab = start_with_no_room()
+  description = tab.attribute(css(".story"), "aria-describedby") else panic("the card has one")
+  expect says_unsaved(tab) and tab.count(css("#{description} .notice")) == 0
+}
+
+test "it's in sight above the card after every move, even in a small window" {
+  set_time_limit(120s)
+  (width, height) = each((1280, 800), (320, 568), (844, 340))
+  tab = start_with_no_room()
+  tab.set_reduced_motion(true)
+  tab.resize(width, height)
+  for _ in 0..15 {
+    tab.click(css(".swallow, .carry-on"))
+    notice = tab.bounding_box(css(".notice"))
+    expect 0.0 <= notice.y and notice.y + notice.height <= tab.bounding_box(css(".story")).y
+    expect notice.y + notice.height <= F64(height)
+  }
+}
+
 type Step = move | restart | other_week | reload | fill | free | other_tab_saves(is_heard: Bool)
-type Steps = List<Step> where it.size <= 16
+
+const steps: List<Step> = [
+  :move, :move, :move, :restart, :other_week, :reload, :fill, :fill, :free, :other_tab_saves(true),
+  :other_tab_saves(false),
+]
 
 fn take_step(tab: BrowserTab, step: Step, new_week: Int) {
   match step {
@@ -64,18 +86,20 @@ fn take_step(tab: BrowserTab, step: Step, new_week: Int) {
     :fill => tab.set_storage_full(true)
     :free => tab.set_storage_full(false)
     :other_tab_saves(is_heard) =>
-      tab.store(:local, save_key, "\{\"rules\":2,\"week\":{new_week}}", is_heard: is_heard)
+      tab.store(:local, save_key, save_text(new_week, []), is_heard: is_heard)
   }
 }
 
 fn place_in_story(tab: BrowserTab) -> List<Text> { tab.texts(css(".week, .story, .amount")) }
 
 // A tab that's freshly loaded shows what's really saved, so this takes nothing on the page's word.
-test "the notice shows just when a reload would lose what the player has done" (steps: Steps) {
+test "the notice shows just when a reload would lose what the player has done" {
   set_time_limit(300s)
   (tab, witness) = (start(), open_tab("/"))
+  var rng = random.new(each(1..=4)), states = Set<(Bool, Bool)>()
   var is_full = false, has_missed_save = false, is_unsaved = false
-  for at, step in steps {
+  for at in 0..80 {
+    step = steps[rng.below(steps.size)]
     before = tab.stored(:local, save_key)
     take_step(tab, step, 100 + at)
     match step {
@@ -95,5 +119,8 @@ test "the notice shows just when a reload would lose what the player has done" (
     }
 
     expect says_unsaved(tab) == is_unsaved
+    states.add((is_unsaved, has_missed_save))
   }
+
+  expect states.size == 4
 }
