@@ -1,5 +1,6 @@
-import test_tabs { css }
-import ./playing { start, survive_week, swallow }
+import test_tabs { BrowserTab, css }
+import ./playing { open_save, save_key, start, survive_week, swallow }
+import ./saves { save_on_evening }
 
 with test_tabs
 
@@ -48,4 +49,42 @@ test "a speech is copied just as it's shown" {
   tab.click("Notebook")
   tab.click("Copy this speech")
   expect tab.copied() == shown and tab.is_visible("Copied.")
+}
+
+fn heading(label: Str) -> Text { css("th button", showing: label) }
+
+fn column(tab: BrowserTab, number: Int) -> List<Text> {
+  tab.texts(css("tbody td:nth-child({number})"))
+}
+
+fn culprits_and_units(tab: BrowserTab) -> Text {
+  (culprits, units) = (column(tab, 2), column(tab, 5))
+  List.filled_by(culprits.size, at => "{culprits[at]} {units[at]}").join(", ")
+}
+
+test "“Units” sorts up and then down, and the notebook opens again in the week's order" {
+  tab = open_save(save_on_evening(1, :monday, []))
+  tab.click("Notebook")
+  expect culprits_and_units(tab) == "Bastien 3, Mimi 2, Odile 4, Bastien 2"
+  tab.click(heading("Units"))
+  expect culprits_and_units(tab) == "Mimi 2, Bastien 2, Bastien 3, Odile 4"
+  tab.click(heading("Units"))
+  expect culprits_and_units(tab) == "Odile 4, Bastien 3, Mimi 2, Bastien 2"
+  tab.click("Close")
+  tab.click("Notebook")
+  expect culprits_and_units(tab) == "Bastien 3, Mimi 2, Odile 4, Bastien 2"
+}
+
+test "a second heading's equal rows are in the week's order, and sorting makes no move" {
+  save = save_on_evening(1, :monday, [])
+  tab = open_save(save)
+  screen = tab.screen()
+  tab.click("Notebook")
+  tab.click(heading("For"))
+  expect culprits_and_units(tab) == "Bastien 3, Bastien 2, Mimi 2, Odile 4"
+  tab.click(heading("Fate"))
+  expect culprits_and_units(tab) == "Bastien 3, Odile 4, Bastien 2, Mimi 2"
+  expect column(tab, 6) == ["Burst at Pim", "Burst at Pim", "Burst at Pim", "Still inside"]
+  tab.click("Close")
+  expect tab.screen() == screen and tab.stored(:local, save_key) == save
 }
