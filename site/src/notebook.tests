@@ -88,3 +88,58 @@ test "a second heading's equal rows are in the week's order, and sorting makes n
   tab.click("Close")
   expect tab.screen() == screen and tab.stored(:local, save_key) == save
 }
+
+type Means = mouse | enter | space
+
+fn press_heading(tab: BrowserTab, label: Str, means: Means) {
+  if means == :mouse { tab.click(heading(label)) } else { tab.press_in(heading(label), means.name) }
+}
+
+// Zeros in front make numbers compare as words do.
+fn sort_key(cell: Str) -> Text {
+  if cell.to_int() is some(number) { number.zero_pad(9) } else { cell.lower_ascii() }
+}
+
+fn check_sorted(tab: BrowserTab, label: Str, direction: Str, in_week_order: [Text]) {
+  expect tab.texts(css("th[aria-sort={direction}]")) == [label]
+  expect tab.count(css("th[aria-sort$=scending]")) == 1
+  rows = tab.texts(css("tbody tr"))
+  expect rows.sorted() == in_week_order.sorted()
+
+  place = tab.texts(css("th")).find("{label}") else panic("it's one of the headings")
+  keys = column(tab, place + 1).map(cell => sort_key(cell))
+  happened = rows.map(row => in_week_order.find(row) else panic("it's one of the rows"))
+  for at in 1..rows.size {
+    if keys[at - 1] == keys[at] {
+      expect happened[at - 1] < happened[at]
+    } else {
+      expect (keys[at - 1] < keys[at]) == (direction == "ascending")
+    }
+  }
+}
+
+// Week 257 has 28 retorts, which is the most there can be, and the first week has every fate.
+test "every heading that can be pressed sorts both ways, and lists each retort once" {
+  set_time_limit(120s)
+  is_longest = each(true, false)
+  tab = if is_longest { open_save(save_on_evening(257, :sunday, [])) } else { survive_week() }
+  save = tab.stored(:local, save_key)
+  tab.click("Notebook")
+  in_week_order = tab.texts(css("tbody tr"))
+  expect Set.of(in_week_order).size == if is_longest { 28 } else { 23 }
+
+  labels = tab.texts(css("th button"))
+  expect labels == ["For", "Subject", "Units", "Fate"]
+  for means in Means.all {
+    for label in labels {
+      for direction in ["ascending", "descending"] {
+        press_heading(tab, label, means)
+        check_sorted(tab, label, direction, in_week_order)
+      }
+    }
+  }
+
+  // A third press undoes the sort.
+  tab.click(heading("Fate"))
+  expect tab.texts(css("tbody tr")) == in_week_order and tab.stored(:local, save_key) == save
+}
