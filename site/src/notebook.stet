@@ -43,6 +43,8 @@ fn entry(remark: Remark, ledger: Ledger) -> Entry {
 }
 
 pub view Notebook(ledger: Ledger, memory: Memory) {
+  // There's no way to turn the page, so one page has to hold a whole week's retorts.
+  var query = data_table.Query { page_size: 50 }
   live entries = ledger.remarks.map(remark => entry(remark, ledger))
   live columns = [
     data_table.column("day", "Day", sortable: false),
@@ -52,9 +54,8 @@ pub view Notebook(ledger: Ledger, memory: Memory) {
     data_table.column("units", "Units", numeric: true),
     data_table.column("fate", "Fate"),
   ]
-  live table = data_table.table(@entries, row => "{row.id}", @columns, query: data_table.Query {
-    page_size: 50,
-  })
+  live table =
+    data_table.table(@entries, row => "{row.id}", @columns, query: @query, on.query: @query = value)
 
   for number, outburst in ledger.outbursts key number { <Transcript outburst={outburst}/> }
   <Memories memory={memory}/>
