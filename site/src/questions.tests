@@ -1,4 +1,4 @@
-import test_tabs { css, open_tab }
+import test_tabs { BrowserTab, css, open_tab }
 import ./playing { carry_on, choose_week, open_save, save_key, start, swallow }
 import ./saves { save_on_evening }
 
@@ -108,4 +108,27 @@ test "holding Enter down on a button doesn't also accept its question" {
   for _ in 0..4 { tab.key_repeat("enter") }
   tab.key_up("enter")
   expect tab.stored(:local, save_key) == saved
+}
+
+// `type` would clear the box first, which a player doesn't.
+fn press_keys(tab: BrowserTab, keys: Str) {
+  for key in keys.chars { tab.press("{key}") }
+}
+
+test "typing replaces the suggested week, and an entry that's been refused" {
+  tab = start()
+  tab.click("Choose a week")
+  press_keys(tab, "15")
+  expect tab.value("Week number") == "15"
+  tab.press("enter")
+  expect tab.texts(css(".week, .story h2")) == ["Week 15", "Monday"]
+
+  tab.click("Choose a week")
+  press_keys(tab, "0")
+  tab.press("enter")
+  expect tab.count(css("dialog [role=alert]")) == 1
+  press_keys(tab, "7")
+  expect tab.value("Week number") == "7"
+  tab.press("enter")
+  expect tab.texts(css(".week, .story h2")) == ["Week 7", "Monday"]
 }
