@@ -1,4 +1,5 @@
 // The questions that are asked before a week is erased.
+import browser
 import widgets/dialog
 import ./script/deal { last_week, parse_week }
 import ./state
@@ -37,6 +38,7 @@ view WhichWeek(on.close) {
   // Every week but the first is a shuffled one.
   var typed = "{2 + Random.below(last_week - 1)}"
   var refusals = 0
+  var box: HTMLInputElement? = none
 
   fn accept() {
     if parse_week(@typed) is some(number) {
@@ -45,6 +47,7 @@ view WhichWeek(on.close) {
     } else {
       @refusals += 1
       Window.focus("week-box")
+      @box?.select()
     }
   }
 
@@ -67,6 +70,10 @@ view WhichWeek(on.close) {
           value={edit @typed}
           aria-invalid={@refusals > 0}
           on.input={@refusals = 0}
+          on.mount={
+            @box = element
+            element.select()
+          }
         />
       </label>
       // The key has a screen reader announce each refusal.

@@ -132,3 +132,14 @@ test "typing replaces the suggested week, and an entry that's been refused" {
   tab.press("enter")
   expect tab.texts(css(".week, .story h2")) == ["Week 7", "Monday"]
 }
+
+test "whatever is refused is replaced by the next thing typed, however it was sent" {
+  tab = start()
+  tab.click("Choose a week")
+  is_by_mouse = each(false, true)
+  for typed in ["0", "abc", "1000002", "0"] {
+    press_keys(tab, typed)
+    if is_by_mouse { tab.click("Start that week") } else { tab.press("enter") }
+    expect tab.value("Week number") == typed and tab.count(css("dialog [role=alert]")) == 1
+  }
+}
