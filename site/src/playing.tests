@@ -11,6 +11,15 @@ pub fn open_save(text: Str) -> BrowserTab {
   tab
 }
 
+// Makes the save's last move, which has to be carrying on, when there's no room to save it.
+pub fn open_unsaved(text: Str) -> BrowserTab {
+  tab = open_save(text.replace(`,"carry_on"]`, "]"))
+  tab.set_storage_full(true)
+  carry_on(tab)
+  expect says_unsaved(tab)
+  tab
+}
+
 pub fn start() -> BrowserTab {
   tab = open_tab("/")
   tab.click("Tie your apron")
