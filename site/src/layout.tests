@@ -1,7 +1,9 @@
-import test_tabs { css, open_tab }
-import ./playing { open_save, save_key }
+import random
+import test_tabs { BrowserTab, css, open_tab }
+import ./playing { carry_on, open_save, save_key }
 import ./rules/kitchen { Day, Subject }
-import ./saves { save_at_each_card, save_on_evening, save_when }
+import ./saves { save_at_each_card, save_on_each_evening, save_on_evening, save_when }
+import ./script/deal { last_week }
 
 // The page clips whatever runs off its side, so each box of words has to be asked.
 const boxes: List<Text> = [
@@ -40,6 +42,50 @@ test "four promises fit beside the tickets, and on a phone" with test_tabs {
   expect not tab.overflows_horizontally(css(".standing"))
 }
 
+type Notice = no_notice | refused_move | unsaved
+
+// The save's last move has to be carrying on.
+fn show(tab: BrowserTab, save: Str, notice: Notice) {
+  stored: Text = match notice {
+    :no_notice => save
+    :refused_move => save.replace("]", `,"speak"]`)
+    :unsaved => save.replace(`,"carry_on"]`, "]")
+  }
+
+  tab.resize(1280, 800)
+  tab.set_storage_full(false)
+  tab.store(:local, save_key, stored)
+  tab.reload()
+  if notice == :unsaved {
+    tab.set_storage_full(true)
+    carry_on(tab)
+  }
+
+  expect tab.is_visible(css(".notice")) == (notice != :no_notice)
+}
+
+test "on any evening, the sign, the card and the éclairs' labels are in sight together"
+    with test_tabs {
+  set_time_limit(300s)
+  notice = each(Notice.all)
+  tab = open_tab("/")
+  tab.set_reduced_motion(true)
+  var rng = random.new(Int(notice))
+  for share_said in [0.0, 0.0, 0.1, 0.1, 0.2, 0.2, 0.4, 0.4] {
+    for save in save_on_each_evening(1 + rng.below(last_week), share_said) {
+      show(tab, save, notice)
+      parts = tab.bounding_boxes(css("h1, .notice, .story, .story footer, .place h2, .amount"))
+      expect parts.filter(box => box.y < 0.0 or box.y + box.height > 800.0) == []
+      expect not tab.bounding_box(css(".story footer")).overlaps(tab.bounding_box(css(".counter")))
+
+      // The topics may have to be scrolled, but there's room to read any one of them whole.
+      if tab.count(css(".topic")) == 0 { continue }
+      room = tab.bounding_box(css(".topics")).height
+      expect tab.bounding_boxes(css(".topic")).all(topic => topic.height <= room)
+    }
+  }
+}
+
 // The last was the longest in a search of 60,000 weeks, and the one before it has a long charge.
 const long_speeches: List<(Int, Day, Subject)> = [
   (15, :friday, :bench),
@@ -51,13 +97,9 @@ test "a long speech, “Breathe” and the éclairs' labels are all in sight" wi
   set_time_limit(120s)
   (week, day, subject) = long_speeches[each(0..long_speeches.size)]
   save = save_when(week, [], game => game.day == day and game.outburst()?.subject == subject)
-
-  // A move that's refused puts a notice above the card.
-  has_notice = each(false, true)
-  tab = open_save(if has_notice { save.replace("]", `,"speak"]`) } else { save })
+  tab = open_tab("/")
   tab.set_reduced_motion(true)
-  tab.resize(1280, 800)
-  expect tab.is_visible(css(".notice")) == has_notice
+  show(tab, save, each(Notice.all))
 
   parts = tab.bounding_boxes(css(".speech p")) + [tab.bounding_box("Breathe")]
   labels = tab.bounding_boxes(css(".place h2, .amount"))

@@ -94,3 +94,22 @@ pub fn save_at_each_card() -> List<Text> {
   expect fullest.size == 14
   fullest.values().map(best => best.1)
 }
+
+// The save on each evening of a week of random play, in which that share of the retorts are said.
+pub fn save_on_each_evening(week: Int, share_said: F64) -> List<Text> {
+  var game = Game(deal(week)), moves = List<Move>(), saves = List<Text>(), rng = random.new(week)
+  while not game.is_over() {
+    var move = Move.carry_on
+    if game.phase is :choosing(_) {
+      move = if rng.chance(share_said) { :speak } else { :swallow }
+    } else if game.phase == :evening {
+      saves.push(save_text(week, moves))
+      if rng.chance(0.3) { move = rng.choice(choices(game)) else :carry_on }
+    }
+
+    expect game.play(move)
+    moves.push(move)
+  }
+
+  saves
+}
