@@ -28,17 +28,19 @@ view Page() {
   }
 
   <main class="light" on.keydown={press(event)}>
-    <Masthead week={state.week} today={state.current.day}><Toolbar/></Masthead>
-    <div
-      class="wall"
-      class.night={state.current.scene() is none}
-      class.shaken={state.current.phase is :tirade(_)}
-    >
-      <Rail game={state.current}/>
-      <Stage game={state.current}>
-        <Notice/>
-        <Card key={state.progress} game={state.current}/>
-      </Stage>
+    <div class="kitchen">
+      <Masthead week={state.week} today={state.current.day}><Toolbar/></Masthead>
+      <div
+        class="wall"
+        class.night={state.current.scene() is none}
+        class.shaken={state.current.phase is :tirade(_)}
+      >
+        <Rail game={state.current}/>
+        <Stage game={state.current}>
+          <Notice/>
+          <Card key={state.progress} game={state.current}/>
+        </Stage>
+      </div>
     </div>
     <Counter game={state.current}/>
     <Questions/>
