@@ -63,3 +63,28 @@ test "a verdict of 0 gets no promise, and doesn't hurt" with test_tabs {
   expect tab.texts(css(".change")) == ["±0 goodwill with Bastien"]
   expect stances(tab)[1] == "" and tab.count(css(".remembered")) == 0
 }
+
+const fib = "Well, that’s just a fib, and you know it."
+
+test "Mimi objects to a sweeping accusation without saying that she's hurt" with test_tabs {
+  tab = open_save(save_when(167, [], game => {
+    game.day == :thursday and game.outburst()?.listener == :mimi
+  }))
+
+  tab.click("Breathe")
+  expect tab.has_text(css(".overblown"), fib)
+  expect tab.texts(css(".change")) == ["+1 goodwill with Mimi"]
+  expect tab.texts(css(".remembered")) == ["Mimi promises to be careful about Respect."]
+  expect not tab.has_text(css(".story"), "hurt")
+}
+
+test "she objects in the same words when she is hurt, and the card says so" with test_tabs {
+  tab = open_save(save_when(10, [], game => {
+    game.day == :friday and game.outburst()?.subject == :credit
+  }))
+
+  tab.click("Breathe")
+  expect tab.has_text(css(".overblown"), fib)
+  expect tab.texts(css(".change")) == ["−3 goodwill with Mimi"]
+  expect tab.texts(css(".remembered")) == ["Mimi is hurt, until you apologize."]
+}
