@@ -2,11 +2,11 @@
 // swallowed. Of those words, the proofs only cover the evidence.
 import random
 import ../rules/game { Game, Move }
-import ../rules/kitchen { Day, Slight }
+import ../rules/kitchen { Day, Person, Slight }
 import ../rules/outburst { Outburst }
 import ../script/deal { deal }
 import ../script/script { slights }
-import ./reply { Finding, points }
+import ./reply { Finding, asides, points }
 import ./tirade { compose }
 
 data Grievance { slight: Slight, day: Day }
@@ -112,4 +112,37 @@ test "a speech and its answer name just what was swallowed and not yet aired" {
   }
 
   expect outbursts > 40
+}
+
+// “Hurt” and “promise” are the game's own words, which a player takes as news of the rules.
+test "an answer only speaks of hurt or a promise if the kitchen remembers one" {
+  var rng = random.new(1), heard_unhurt = Set<(Person, Finding)>()
+  for week in 1..=400 {
+    var game = Game(deal(week))
+    while not game.is_over() {
+      var move = Move.carry_on
+      if game.phase is :choosing(_) {
+        move = if rng.chance(0.9) { :swallow } else { :speak }
+      }
+
+      if game.phase is :reckoning(outburst, _) {
+        listener = outburst.listener
+        is_hurt = game.memory.is_hurt(listener)
+        for point in points(outburst) {
+          if not is_hurt { heard_unhurt.add((listener, point.finding)) }
+        }
+
+        for text in points(outburst).map(point => point.text) + asides(outburst) {
+          expect is_hurt or not text.lower_ascii().contains("hurt")
+          expect game.memory.promise(listener) is not none
+            or not text.lower_ascii().contains("promise")
+        }
+      }
+
+      expect game.play(move)
+    }
+  }
+
+  // Everybody has made every kind of point without being hurt.
+  expect heard_unhurt.size == Person.all.size * Finding.all.size
 }
