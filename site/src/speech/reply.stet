@@ -86,7 +86,7 @@ table protest(listener: Person) -> Str {
 table objection(listener: Person) -> Str {
   :odile   => "No. In this kitchen, we measure."
   :bastien => "Please. I am not that consistent."
-  :mimi    => "Well, that’s just a fib, and I’m hurt."
+  :mimi    => "Well, that’s just a fib, and you know it."
   :pim     => "I don’t think I’ve had time to be that bad."
 }
 
