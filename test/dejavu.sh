@@ -1,33 +1,16 @@
 #!/bin/sh
-# Runs each test with "in sight" in its title again, as on a computer whose only fonts are DejaVu,
-# which are wide. A page test can't choose its fonts, but its Chromium obeys fontconfig.
-set -eu
+# Checks one crowded evening in DejaVu, with and without a notice. slow/dejavu.sh checks many more.
+set -u
 
-if ! fc-list "DejaVu Serif" | grep -q . || ! fc-list "DejaVu Sans" | grep -q .; then
+if ! fc-list "DejaVu Serif" | grep -q .; then
   echo "This needs fontconfig and the DejaVu fonts." > "$SKIP_FILE"
   exit 0
 fi
 
-folder=$(mktemp -d)
-trap 'rm -rf "$folder"' EXIT
-mkdir "$folder/fonts"
-fc-list --format '%{file}\n' | grep DejaVu | while read -r font; do
-  ln -sf "$font" "$folder/fonts"
-done
-
-cat > "$folder/fonts.conf" <<END
-<fontconfig>
-  <dir>$folder/fonts</dir>
-  <cachedir>$folder/cache</cachedir>
-  <include>conf.d</include>
-</fontconfig>
+printed=$(test/fonts/in-dejavu.sh stet eval site/src/cards/evening.stet --for 5m <<'END'
+check_busy_evening(open_save(save_on_evening(24, :thursday, [])), 11); "in sight"
+check_busy_evening(open_unsaved(save_on_evening(24, :thursday, [])), 11); "in sight"
 END
-export FONTCONFIG_FILE="$folder/fonts.conf"
-
-if fc-list : family | grep -v DejaVu; then
-  echo "Those fonts should have been left out."
-  exit 1
-fi
-
-# Without --fresh, a pass in the usual fonts would be taken from the cache.
-stet test --fresh --only "in sight"
+)
+echo "$printed"
+[ "$(echo "$printed" | grep -c '=> "in sight"$')" = 2 ]
