@@ -7,7 +7,7 @@ if ! fc-list "DejaVu Serif" | grep -q .; then
   exit 0
 fi
 
-printed=$(test/fonts/in-dejavu.sh stet eval site/src/cards/evening.stet --for 5m <<'END'
+printed=$(scripts/in-dejavu.sh stet eval site/src/cards/evening.stet --for 5m <<'END'
 check_busy_evening(open_save(save_on_evening(24, :thursday, [])), 11); "in sight"
 check_busy_evening(open_unsaved(save_on_evening(24, :thursday, [])), 11); "in sight"
 END
