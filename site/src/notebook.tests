@@ -89,6 +89,18 @@ test "a second heading's equal rows are in the week's order, and sorting makes n
   expect tab.screen() == screen and tab.stored(:local, save_key) == save
 }
 
+test "Shift and a click adds a second heading, which settles the first one's ties" {
+  tab = open_save(save_on_evening(1, :tuesday, []))
+  tab.click("Notebook")
+  tab.click(heading("For"))
+  tab.key_down("shift")
+  tab.click(heading("Units"))
+  tab.key_up("shift")
+  expect culprits_and_units(tab)
+    == "Bastien 2, Bastien 3, Bastien 3, Mimi 2, Odile 3, Odile 4, Pim 2, Pim 3"
+  expect column(tab, 4)[1..3] == ["Credit", "Respect"]
+}
+
 type Means = mouse | enter | space
 
 fn press_heading(tab: BrowserTab, label: Str, means: Means) {

@@ -1,6 +1,6 @@
 import test_tabs { css }
 import ../playing { answer, carry_on, open_save, stances, start, swallow }
-import ../saves { save_when }
+import ../saves { save_on_evening, save_when }
 
 test "a Monday of swallowing bursts at Pim, who did none of it" with test_tabs {
   tab = start()
@@ -45,6 +45,18 @@ test "the slight that set an outburst off still gets its retort" with test_tabs 
   tab.click("Now, where were we?")
   tab.click(css(".swallow"))
   expect tab.texts(css(".credit .complaint q")) == ["I mind about the magazine."]
+}
+
+test "a quiet word's outburst starts small, and only its own éclair is “all out”" with test_tabs {
+  tab = open_save(save_on_evening(3, :monday, []))
+  tab.click(css(".topic", showing: "The break"))
+  expect tab.texts(css(".line"))
+    == ["You Odile, have you got a second? It’s only a small thing.", "Odile Go on."]
+
+  tab.click("Try to hold it in")
+  expect tab.texts(css(".hours .complaint")) == ["It’s all out."]
+  expect tab.texts(css(".credit .complaint, .respect .complaint"))
+    == ["Nothing to say.", "Nothing to say."]
 }
 
 test "a kindness from somebody who's hurt earns nothing, and its card says why" with test_tabs {

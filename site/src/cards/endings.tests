@@ -44,6 +44,27 @@ test "the retort that ends the job comes with a warning" {
   expect tab.texts(css(".ticket b")) == ["Credit", "Respect", "Credit", "Credit", "Credit"]
 }
 
+const dismissals: List<(Int, Text, Text)> = [
+  (1, "Thursday", "Pim Chef asked why I was crying in the sink, and I’m no good at lying."),
+  (2, "Friday", "Odile You may leave by the door. Not everybody has."),
+  (5, "Wednesday", "Mimi I’ve had a little word with Chef, my love. I’ll need the badge back."),
+  (15, "Sunday", "Bastien Chef, either the apprentice goes, or I take my jaw elsewhere."),
+]
+
+test "whoever has no goodwill left has the last word" {
+  (week, day, last_word) = dismissals[each(0..dismissals.size)]
+  tab = open_save(save_at_end(week, [], []))
+  expect tab.texts(css(".story h2")) == ["Let go on a {day}"]
+  expect tab.texts(css(".line")) == [last_word]
+}
+
+test "surviving without a word makes the perfect employee" {
+  tab = open_save(save_at_end(4, [], []))
+  expect tab.texts(css(".story h2")) == ["The perfect employee"]
+  expect tab.is_visible("You carry the box home in both arms. It’s ticking.")
+  expect tab.texts(css(".tally li")) == ["0 let out quietly", "50 on the walls", "19 never said"]
+}
+
 test "an overfull éclair spoils the ending, and its units count as never said" {
   tab = open_save(
     save_at_end(

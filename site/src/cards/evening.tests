@@ -32,6 +32,34 @@ test "a quiet word does what its button says, and isn't offered again" {
   expect tab.texts(css(".topic b")) == ["The lemon tart", "The name badge"]
 }
 
+test "a quiet word about a soft complaint comes out easily, and earns goodwill" {
+  tab = open_save(save_on_evening(1, :monday, []))
+  expect tab.is_visible("There’s time for one quiet word, or one apology.")
+  tab.click(css(".topic", showing: "The name badge"))
+  expect tab.texts(css(".own q"))
+    == ["Can I say something? You made me a badge that says “Joan”, and it stung."]
+  expect tab.has_text(css(".story"), "It was still soft, and came out easily.")
+  expect tab.texts(css(".change")) == ["+1 goodwill with Mimi"]
+}
+
+test "a quiet word about one that has begun to set takes scraping, and earns nothing" {
+  tab = open_save(save_on_evening(1, :wednesday, []))
+  tab.click(css(".topic", showing: "The name badge"))
+  expect tab.texts(css(".own q"))
+    == ["I’ve been going over and over this. You made me a badge that says “Joan”."]
+  expect tab.has_text(css(".story"), "It had begun to set, and took some scraping.")
+  expect tab.texts(css(".change")) == ["±0 goodwill with Mimi"]
+}
+
+test "a quiet word about one that has gone hard scratches, and costs goodwill" {
+  tab = open_save(save_on_evening(7, :wednesday, []))
+  tab.click(css(".topic", showing: "The tweezers"))
+  expect tab.texts(css(".own q"))
+    == ["You did your eyebrows with my gold-leaf tweezers, which is absolutely typical."]
+  expect tab.has_text(css(".story"), "It had gone hard, and it scratched on the way out.")
+  expect tab.texts(css(".change")) == ["−1 goodwill with Mimi"]
+}
+
 test "someone who has said everything has nothing to bring up" {
   tab = start()
   speak(tab, times: 3)
