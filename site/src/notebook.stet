@@ -92,19 +92,19 @@ view Memories(memory: Memory) {
 }
 
 view Transcript(outburst: Outburst) {
-  var notice = ""
+  var copy_status = ""
 
   action copy_speech() {
     skip if running
 
     is_copied = await Clipboard.write(compose(outburst).transcript())
-    @notice = if is_copied { "Copied." } else { "This browser wouldn’t copy it." }
+    @copy_status = if is_copied { "Copied." } else { "This browser wouldn’t copy it." }
   }
 
   <div class="transcript stack">
     <div class="row">
       <h3>"To {outburst.listener.label}, on {outburst.day.label}"</h3>
-      <span class="end" role="status">{@notice}</span>
+      <span class="end" role="status">{@copy_status}</span>
       <button type="button" class="small" on.click={copy_speech()}>"Copy this speech"</button>
     </div>
     <Speech outburst={outburst}/>

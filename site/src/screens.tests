@@ -140,7 +140,7 @@ fn check_card(tab: BrowserTab, before: Game, game: Game) {
     }
     :evening => expect tab.is_visible("Just go home")
     :confided(slight, _) => {
-      expect lines == ["{slight.culprit.label} {slight.words.apology}"]
+      expect lines == ["{slight.culprit.label} {slight.words.concession}"]
       expect tab.has_text(css(".line.own"), slight.words.deed)
       expect tab.has_text(
         css(".story"),

@@ -7,14 +7,18 @@ import ./drawing/splatter { Splatter }
 import ./rules/game { Game, Phase }
 import ./rules/kitchen { Person, Subject }
 
-// An evening with more topics than this, counting apologies, needs a wider card.
-const most_topics_in_narrow_card = 6
+// An evening with more quiet words and apologies than this needs a wider card.
+const most_conversations_in_narrow_card = 6
 
 pub view Stage(game: Game, children: view()) {
   own = own_mood(game.phase)
-  topics = game.conversations()
+  conversations = game.conversations()
 
-  <div class="stage" class.evening={topics > 0} class.busy={topics > most_topics_in_narrow_card}>
+  <div
+    class="stage"
+    class.evening={conversations > 0}
+    class.busy={conversations > most_conversations_in_narrow_card}
+  >
     <div class="wing">
       <Skylight hour={game.position}/>
       <Figure label="You, looking {own.name}" class="you {own.name}">
@@ -22,7 +26,7 @@ pub view Stage(game: Game, children: view()) {
       </Figure>
     </div>
     // On a small screen the counter is out of sight, so the éclair that matters is shown here too.
-    if topic(game.phase) is some(subject) {
+    if subject_at_hand(game.phase) is some(subject) {
       <div class="close-up {subject.name}" key={subject}>
         <Pastry game={game} subject={subject}/>
       </div>
@@ -41,7 +45,7 @@ pub view Stage(game: Game, children: view()) {
   </div>
 }
 
-fn topic(phase: Phase) -> Subject? {
+fn subject_at_hand(phase: Phase) -> Subject? {
   match phase {
     :choosing(slight) | :spoke(slight, _) | :swallowed(slight) | :confided(slight, _) =>
       slight.gripe.subject

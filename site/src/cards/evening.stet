@@ -78,7 +78,7 @@ view Topic(game: Game, remark: Remark) {
 
 pub view Confided(slight: Slight, hardness: Hardness) {
   <OwnLine text={broach(slight.words.deed, hardness)}/>
-  <Line speaker={slight.culprit} text={slight.words.apology}/>
+  <Line speaker={slight.culprit} text={slight.words.concession}/>
   <p class="setting">
     "You let {units(slight.units)} out of the {slight.gripe.subject.label} éclair. {aftertaste(hardness)}"
   </p>

@@ -62,7 +62,7 @@ pub data Words {
   // The culprit's answer to the retort.
   comeback: Text,
   // The culprit's answer to a quiet word.
-  apology: Text,
+  concession: Text,
   // These take the place of the setting and the line, if a promise stops the slight.
   close_call: Text,
   second_thought: Text,

@@ -6,8 +6,8 @@ import ./lump { Lump, Remark }
 // Each lump that was in the éclair becomes one accusation.
 pub data Outburst { day: Day, subject: Subject, listener: Person, accusations: List<Lump> }
 
-// A listener's judgment of one accusation.
-pub data Verdict {
+// What a listener makes of one accusation.
+pub data Judgment {
   owned: List<Remark>,
   disowned: List<Remark>,
   // Whether it said "always" about something that they did once, or never did.
@@ -41,7 +41,7 @@ pub fn Outburst.worst_offense(self) -> Remark? {
     .min_by(remark => (-remark.slight.units, remark.id))
 }
 
-pub fn Outburst.verdict(self, accusation: Lump) -> Verdict {
+pub fn Outburst.judge(self, accusation: Lump) -> Judgment {
   // Listeners own up to all that they did, and to nothing that anyone else did.
   claim every remark: Remark {
     result.owned.has(remark)
@@ -62,18 +62,18 @@ pub fn Outburst.verdict(self, accusation: Lump) -> Verdict {
   }
 
   is_overblown = accusation.hardness(@day) == :sweeping and owned.size < 2
-  Verdict { owned, disowned, is_overblown }
+  Judgment { owned, disowned, is_overblown }
 }
 
-pub fn Verdict.goodwill(self) -> Int {
+pub fn Judgment.goodwill(self) -> Int {
   @owned.size - @disowned.size - (if @is_overblown { 1 } else { 0 })
 }
 
-// How much the listener's goodwill rises, or falls if this is negative.
+// The verdict, which is how much the listener's goodwill rises, or falls if it's negative.
 pub fn Outburst.goodwill(self) -> Int {
   claim result == @accusations.sum(accusation => laws.score(self, accusation))
 
-  @accusations.sum(accusation => @verdict(accusation).goodwill())
+  @accusations.sum(accusation => @judge(accusation).goodwill())
 }
 
 // Nobody thanks you for blaming them for other people's doing, or holds the plain truth against
@@ -81,10 +81,10 @@ pub fn Outburst.goodwill(self) -> Int {
 pub proof fn listeners_are_fair(outburst: Outburst, accusation: Lump) {
   require not accusation.remarks.is_empty()
   claim if accusation.remarks.all(remark => remark.slight.culprit != outburst.listener) {
-    outburst.verdict(accusation).goodwill() < 0
+    outburst.judge(accusation).goodwill() < 0
   }
 
   claim if accusation.remarks.all(remark => remark.slight.culprit == outburst.listener) {
-    outburst.verdict(accusation).goodwill() >= 0
+    outburst.judge(accusation).goodwill() >= 0
   }
 }

@@ -2,9 +2,9 @@ import ./samples { credit_outburst }
 
 test "a listener owns their part of an accusation, and disowns the rest" {
   outburst = credit_outburst(:bastien, :wednesday)
-  verdict = outburst.verdict(outburst.accusations[0])
-  expect verdict.owned.map(remark => remark.id) == [0, 3]
-  expect verdict.disowned.map(remark => remark.id) == [1]
+  judgment = outburst.judge(outburst.accusations[0])
+  expect judgment.owned.map(remark => remark.id) == [0, 3]
+  expect judgment.disowned.map(remark => remark.id) == [1]
 }
 
 test "“always” is only fair to someone who did it twice" {
@@ -14,8 +14,8 @@ test "“always” is only fair to someone who did it twice" {
     (Person.pim, true),
   ] {
     outburst = credit_outburst(listener, :wednesday)
-    expect outburst.verdict(outburst.accusations[0]).is_overblown == is_overblown
-    expect not outburst.verdict(outburst.accusations[1]).is_overblown
+    expect outburst.judge(outburst.accusations[0]).is_overblown == is_overblown
+    expect not outburst.judge(outburst.accusations[1]).is_overblown
   }
 }
 

@@ -11,7 +11,7 @@ pub fn slight(culprit: Person, gripe: Gripe, units: Units, name: Str = "thing") 
     line: "",
     retort: "Not the {name}.",
     comeback: "",
-    apology: "",
+    concession: "",
     close_call: "",
     second_thought: "",
   }

@@ -14,7 +14,7 @@ pub const slights: List<Slight> = [
       line: "It’s got lovely reach, this.",
       retort: "So have I, Pim. Put it down.",
       comeback: "I was going to rinse it.",
-      apology: "I’ve boiled it twice. I said sorry to it as well.",
+      concession: "I’ve boiled it twice. I said sorry to it as well.",
       close_call: "Pim is kneeling at the drain with your good whisk. He lays it down on a clean cloth.",
       second_thought: "No. That’s somebody’s present. I’ll use my arm, it’s only mine.",
     },
@@ -31,7 +31,7 @@ pub const slights: List<Slight> = [
       line: "Funny, there’s always a dry one on your hook.",
       retort: "It’s not a spring, Pim. I put them there.",
       comeback: "Oh. I thought that it was a lucky hook.",
-      apology: "I’ve hung two there. I’ll look at them, but that’s all.",
+      concession: "I’ve hung two there. I’ll look at them, but that’s all.",
       close_call: "Pim’s dripping hands stop an inch from your towel. He begins to flap them.",
       second_thought: "You’re all right. I’m usually dry by about four.",
     },
@@ -48,7 +48,7 @@ pub const slights: List<Slight> = [
       line: "A tool chooses its master. It’s nobody’s fault.",
       retort: "Does the B stand for Burglar?",
       comeback: "It’s in italics. Burglars don’t use italics.",
-      apology: "The engraver thinks that he can turn a B into a fat J.",
+      concession: "The engraver thinks that he can turn a B into a fat J.",
       close_call: "Bastien is leaving for the engraver’s. At the door, he slides your palette knife out of his sleeve.",
       second_thought: "It chose me, but I’ve told it that it can never be.",
     },
@@ -65,7 +65,7 @@ pub const slights: List<Slight> = [
       line: "These are marvelous. Are they from the chemist?",
       retort: "That’s eleven euros of eyebrow, Mimi.",
       comeback: "And worth every cent, I’d have said.",
-      apology: "I’ve had so many compliments. But yes. I’ll buy my own.",
+      concession: "I’ve had so many compliments. But yes. I’ll buy my own.",
       close_call: "Mimi has your gold-leaf tweezers halfway to her face. She lowers them.",
       second_thought: "No. Let them meet in the middle. They’ve been apart for so long.",
     },
@@ -82,7 +82,7 @@ pub const slights: List<Slight> = [
       line: "Underseasoned. We will not be selling this.",
       retort: "We weren’t selling it, Chef. We were looking forward to it.",
       comeback: "Then you should look forward to more mustard.",
-      apology: "I forget that some food is just for eating. I owe you a lunch.",
+      concession: "I forget that some food is just for eating. I owe you a lunch.",
       close_call: "Odile lifts the lid of your sandwich, and closes it like a coffin.",
       second_thought: "This is yours. I have no opinion of it. The mustard is on the second shelf.",
     },
@@ -99,7 +99,7 @@ pub const slights: List<Slight> = [
       line: "I ran out of rack. These white things are ever so absorbent.",
       retort: "They were six hours of my life, and now they’re soup.",
       comeback: "I’ll just go and stand by the bins for a bit.",
-      apology: "I didn’t know that they were finished. I’ll ask what things are.",
+      concession: "I didn’t know that they were finished. I’ll ask what things are.",
       close_call: "Pim is standing over your meringues with nine wet pans. He takes one long step back.",
       second_thought: "I’ve run out of rack, so I’m being it.",
     },
@@ -116,7 +116,7 @@ pub const slights: List<Slight> = [
       line: "Mind the bucket.",
       retort: "That works better beforehand, Pim.",
       comeback: "I did think it beforehand.",
-      apology: "I’ve chalked it a parking space. It’s over by the door.",
+      concession: "I’ve chalked it a parking space. It’s over by the door.",
       close_call: "The mop bucket rolls toward your bench, slows, and is reversed out again.",
       second_thought: "Mind the bucket. That’s beforehand, that is. There isn’t even a bucket.",
     },
@@ -133,7 +133,7 @@ pub const slights: List<Slight> = [
       line: "I used yours, since mine was clean.",
       retort: "I’ll chip it off and post it to you.",
       comeback: "Do listen to the snap, though.",
-      apology: "I’ll scrape it. Somebody will have to show me the scraper.",
+      concession: "I’ll scrape it. Somebody will have to show me the scraper.",
       close_call: "Bastien tilts a bowl of chocolate over your bench, sighs, and carries it to his own.",
       second_thought: "So this is mine. It still has the plastic on.",
     },
@@ -150,7 +150,7 @@ pub const slights: List<Slight> = [
       line: "Just popping this here for one second, my love.",
       retort: "Lovely. It can be with its family.",
       comeback: "Well, I can’t leave them out front. It looks terrible.",
-      apology: "I come back here to stop smiling. I’ll take the cups with me.",
+      concession: "I come back here to stop smiling. I’ll take the cups with me.",
       close_call: "Mimi’s coffee is coming in to land on your flour. It circles, and goes around again.",
       second_thought: "Just popping this in my… cardigan, my love. Ooh. That’s warm.",
     },
@@ -167,7 +167,7 @@ pub const slights: List<Slight> = [
       line: "Touch nothing. They are in order.",
       retort: "They’re in butter, Chef.",
       comeback: "So is everything that I own. Work around them.",
-      apology: "The office frightens me. It’s warmer by your bench.",
+      concession: "The office frightens me. It’s warmer by your bench.",
       close_call: "Odile advances on your puff pastry with nine years of receipts, and halts.",
       second_thought: "It is resting. One of us should. I will use Bastien.",
     },

@@ -14,7 +14,7 @@ pub const slights: List<Slight> = [
       line: "Watch it. If it does anything, do not interfere.",
       retort: "So the dough gets to rest.",
       comeback: "The dough has a future in this business.",
-      apology: "I used to sit up with it alone. I wanted company. Come at six.",
+      concession: "I used to sit up with it alone. I wanted company. Come at six.",
       close_call: "There’s a note on your hook that says “Come at 4”. Odile is turning the 4 into a 6.",
       second_thought: "The dough will rise unsupervised. It must learn some time.",
     },
@@ -31,7 +31,7 @@ pub const slights: List<Slight> = [
       line: "Impossible. These almonds are not all facing the same way.",
       retort: "I have one sister, Chef. You have nine thousand almonds.",
       comeback: "And not one of them has asked to leave early.",
-      apology: "I had a sister. I still do, I suppose. Take yours a cake.",
+      concession: "I had a sister. I still do, I suppose. Take yours a cake.",
       close_call: "You mention your sister’s birthday dinner. Odile looks at the almonds, and shuts her eyes.",
       second_thought: "Go. They may face wherever they like. Go quickly.",
     },
@@ -48,7 +48,7 @@ pub const slights: List<Slight> = [
       line: "You had it. You were in the freezer for nearly two minutes.",
       retort: "The door had shut, Chef. I was screaming.",
       comeback: "How you spend it is your own affair.",
-      apology: "Twenty minutes, sitting down, at room temperature. I have noted it.",
+      concession: "Twenty minutes, sitting down, at room temperature. I have noted it.",
       close_call: "You ask about your break. Odile opens the small black book, and crosses something out.",
       second_thought: "I am advised that the freezer is not a leisure facility. Sit.",
     },
@@ -65,7 +65,7 @@ pub const slights: List<Slight> = [
       line: "Dentist. You can close up, can’t you?",
       retort: "Give my love to the dentist. That’s four times this month.",
       comeback: "I have a great many teeth.",
-      apology: "She really is a dentist. It’s going badly. I’ll close tomorrow.",
+      concession: "She really is a dentist. It’s going badly. I’ll close tomorrow.",
       close_call: "Bastien reaches the door in a silk shirt, three hours early. He ties an apron over it.",
       second_thought: "I have a dent… a dent in this tin. I shall stay and see to it.",
     },
@@ -82,7 +82,7 @@ pub const slights: List<Slight> = [
       line: "And then the horse was my uncle. No, wait. I’ve missed a bit.",
       retort: "Does the horse go past my flat, Pim?",
       comeback: "No. He doesn’t really go anywhere. That was the sad part.",
-      apology: "I’ll write them down, and you can have them on the bus.",
+      concession: "I’ll write them down, and you can have them on the bus.",
       close_call: "Pim has had a dream. He takes a deep breath, and sees the clock.",
       second_thought: "Horse, uncle, sad. Run, you’ll just make it.",
     },
@@ -99,7 +99,7 @@ pub const slights: List<Slight> = [
       line: "I have gone off apricots.",
       retort: "Could you go off things the night before?",
       comeback: "I can go off things at any time. Apprentices, for instance.",
-      apology: "They were good tarts. I ate three in the office, out of guilt.",
+      concession: "They were good tarts. I ate three in the office, out of guilt.",
       close_call: "Eighty apricot tarts are ready. Odile regards them as if they had spoken.",
       second_thought: "I have gone off… to the office. To feel this privately.",
     },
@@ -116,7 +116,7 @@ pub const slights: List<Slight> = [
       line: "Ignore me. Be natural. Eleven seconds.",
       retort: "I’m faster when I’m not being defused.",
       comeback: "Fourteen, with the remark.",
-      apology: "It was my father’s. It doesn’t even keep good time.",
+      concession: "It was my father’s. It doesn’t even keep good time.",
       close_call: "Something starts ticking behind your ear. There is a plop, and it ticks more thickly.",
       second_thought: "Take your time. If anybody asks, the jam has always done that.",
     },
@@ -133,7 +133,7 @@ pub const slights: List<Slight> = [
       line: "I’ve said yes to a teeny wedding. Three hundred choux. By two.",
       retort: "Wonderful. Which hundred and fifty are you doing?",
       comeback: "I do the saying yes! It’s very tiring!",
-      apology: "The bride cried, and I can’t bear it. I’ll ask you first.",
+      concession: "The bride cried, and I can’t bear it. I’ll ask you first.",
       close_call: "Mimi is on the telephone to a bride, and gripping the counter with her free hand.",
       second_thought: "Three hundred by two? Of c… I’ll ask. No, I’ve never heard of it either.",
     },
@@ -150,7 +150,7 @@ pub const slights: List<Slight> = [
       line: "This has just come in, and he’s outside.",
       retort: "It’s come in at forty degrees, with a spin.",
       comeback: "Well, it’s a very clean order.",
-      apology: "I’ve been through all my cardigans. There are only two more.",
+      concession: "I’ve been through all my cardigans. There are only two more.",
       close_call: "Mimi has found an order in her cardigan. She starts toward you, and turns on her heel.",
       second_thought: "I’ll tell him tomorrow, my love. If he argues, I’ll show him my hip.",
     },
@@ -167,7 +167,7 @@ pub const slights: List<Slight> = [
       line: "Ting ting! Are the madeleines any nearer?",
       retort: "They bake by heat, Mimi. Not by bell.",
       comeback: "Ting, she said, sadly.",
-      apology: "I’ve put a marshmallow in it.",
+      concession: "I’ve put a marshmallow in it.",
       close_call: "Mimi raises a little brass bell, and catches the clapper just in time.",
       second_thought: "It’s an egg cup. I’ve bought an egg cup. No rush on the madeleines.",
     },

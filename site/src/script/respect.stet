@@ -14,7 +14,7 @@ pub const slights: List<Slight> = [
       line: "There! Now nobody will forget you, Joan.",
       retort: "It’s Jo. You had it, and then you kept going.",
       comeback: "But I’ve laminated it.",
-      apology: "I’ve put a sticker over the end. It’s a bee. You’re Jo Bee.",
+      concession: "I’ve put a sticker over the end. It’s a bee. You’re Jo Bee.",
       close_call: "Mimi is making you a name badge. After two letters, the glitter pen starts to shake.",
       second_thought: "J, O, and stop. It does look drafty. Could I do you a duck?",
     },
@@ -31,7 +31,7 @@ pub const slights: List<Slight> = [
       line: "And this is our little work experience, from the school.",
       retort: "I have a pension plan, Mimi.",
       comeback: "They teach them such long words now, Mr. Mayor.",
-      apology: "Seven months! I thought that you were several different people.",
+      concession: "Seven months! I thought that you were several different people.",
       close_call: "The mayor is being shown around. Mimi arrives at you without a plan.",
       second_thought: "And this is our little work… force. Our workforce. It pays tax.",
     },
@@ -48,7 +48,7 @@ pub const slights: List<Slight> = [
       line: "That is perfect. I am proud of you, Gérard.",
       retort: "Gérard left in March, Chef. Through the window.",
       comeback: "Gérard would never have brought that up.",
-      apology: "Jo. I do know. I try not to learn them, in case they leave.",
+      concession: "Jo. I do know. I try not to learn them, in case they leave.",
       close_call: "Odile tastes your custard, almost smiles, and consults the back of her hand.",
       second_thought: "I am proud of you, Jo. Also, eggs, bleach, ring the bank.",
     },
@@ -65,7 +65,7 @@ pub const slights: List<Slight> = [
       line: "You. Thing. Apron. Sieve.",
       retort: "It’s one syllable. It’s less work than the snap.",
       comeback: "I am saving my voice for the ganache.",
-      apology: "Jo. There. It’s rather good, actually. Very efficient.",
+      concession: "Jo. There. It’s rather good, actually. Very efficient.",
       close_call: "Bastien’s finger and thumb meet in the air. He pretends to be salting something.",
       second_thought: "Jo. The sieve. Pl… There’s more, but I need to sit down.",
     },
@@ -82,7 +82,7 @@ pub const slights: List<Slight> = [
       line: "All right, Lumpy? The milkman says hello, Lumpy.",
       retort: "It was one sauce, Pim. Let it die.",
       comeback: "I only give them to people I like.",
-      apology: "I’ll tell the milkman. He’ll have to tell the postman.",
+      concession: "I’ll tell the milkman. He’ll have to tell the postman.",
       close_call: "The milkman is at the door, and Pim is doing the introductions.",
       second_thought: "This is Lum… Jo. Lumjo. No. Just Jo. Ever so smooth.",
     },
@@ -99,7 +99,7 @@ pub const slights: List<Slight> = [
       line: "Now, this has two parts. Stop me if I go too fast.",
       retort: "Is the yellow bit the one that went to college?",
       comeback: "It’s called the yolk, and I was getting to it.",
-      apology: "Eggs are the only thing that I’m completely sure about.",
+      concession: "Eggs are the only thing that I’m completely sure about.",
       close_call: "Bastien picks up your ninetieth egg, and draws a long, educational breath.",
       second_thought: "Now, this… is something that you’ve met. Carry on, both of you.",
     },
@@ -116,7 +116,7 @@ pub const slights: List<Slight> = [
       line: "And all by yourself! Did everybody see?",
       retort: "Stay for the encore. I’m putting your hat in it.",
       comeback: "This hat was fitted in Lyon.",
-      apology: "I read that one should encourage the young. I may have skimmed.",
+      concession: "I read that one should encourage the young. I may have skimmed.",
       close_call: "You turn on the oven. Behind you, there is exactly one clap.",
       second_thought: "A moth.",
     },
@@ -133,7 +133,7 @@ pub const slights: List<Slight> = [
       line: "Who’s a clever sausage?",
       retort: "The sausage has a diploma, Mimi.",
       comeback: "Then the sausage won’t be wanting its star.",
-      apology: "I taught infants for eleven years. It comes up, like damp.",
+      concession: "I taught infants for eleven years. It comes up, like damp.",
       close_call: "You finish a twelve-layer opera cake. Mimi bears down with a gold star, and sticks it on herself.",
       second_thought: "Who’s a clever… colleague? That’s a very competent cake.",
     },
@@ -150,7 +150,7 @@ pub const slights: List<Slight> = [
       line: "It’s a lovely hobby. What do you want to do for a job?",
       retort: "I thought that I might lean on a till.",
       comeback: "I have a bad hip, and that till has been very good to me.",
-      apology: "My mother used to ask me that. I can’t think why I passed it on.",
+      concession: "My mother used to ask me that. I can’t think why I passed it on.",
       close_call: "Mimi watches you haul your ninth sack of flour, and tilts her head.",
       second_thought: "What do you want to do for a j… jam? What’s your favorite jam?",
     },
@@ -167,7 +167,7 @@ pub const slights: List<Slight> = [
       line: "Begin with this one. The rabbit shows you which end to hold.",
       retort: "Does the rabbit do references? I’m thinking of leaving.",
       comeback: "The rabbit has been here longer than you.",
-      apology: "The last one lost a fingertip. I still dream of it. Take a real knife.",
+      concession: "The last one lost a fingertip. I still dream of it. Take a real knife.",
       close_call: "You ask to slice the strawberries. Odile unlocks a special drawer, and locks it again.",
       second_thought: "Take mine. The rabbit has retired to the country.",
     },

@@ -21,12 +21,12 @@ pub fn points(outburst: Outburst) -> List<Point> {
   var owned = List<Remark>(), disowned = List<Remark>(), quotes = List<Text>()
   for at, accusation in outburst.accusations {
     invariant owned.size - disowned.size - quotes.size
-      == outburst.accusations[..at].sum(heard => outburst.verdict(heard).goodwill())
+      == outburst.accusations[..at].sum(heard => outburst.judge(heard).goodwill())
 
-    verdict = outburst.verdict(accusation)
-    owned.extend(verdict.owned)
-    disowned.extend(verdict.disowned)
-    if verdict.is_overblown { quotes.push("“{charge(accusation, outburst.day)}”") }
+    judgment = outburst.judge(accusation)
+    owned.extend(judgment.owned)
+    disowned.extend(judgment.disowned)
+    if judgment.is_overblown { quotes.push("“{charge(accusation, outburst.day)}”") }
   }
 
   var found = List<Point>()
@@ -50,7 +50,7 @@ pub fn points(outburst: Outburst) -> List<Point> {
 
 // What the real culprits do, on hearing somebody else blamed.
 pub fn asides(outburst: Outburst) -> List<Text> {
-  disowned = outburst.accusations.flat_map(accusation => outburst.verdict(accusation).disowned)
+  disowned = outburst.accusations.flat_map(accusation => outburst.judge(accusation).disowned)
   culprits(disowned).map(culprit => "{culprit.label} {evasion(culprit)}.")
 }
 
