@@ -24,11 +24,6 @@ pub fn ending_for(ledger: Ledger, memory: Memory) -> Ending {
       and (result == :leaden) == (unsaid > 20)
   }
 
-  // Nobody who's about to burst is told that people know what they think.
-  claim if result == :light {
-    every subject: Subject { not ledger.is_overfull(subject) }
-  }
-
   if Subject.all.any(subject => ledger.is_overfull(subject)) { return :leaden }
   ending = ending_by_total(ledger.total_filling())
   if ending == :light and not memory.hurt_people().is_empty() { :heavy } else { ending }

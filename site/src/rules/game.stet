@@ -3,7 +3,7 @@ import json { Json }
 import ./kitchen { Day, Person, Slight, Subject }
 import ./laws
 import ./ledger { Ledger }
-import ./lump { Hardness, Remark }
+import ./lump { Hardness }
 import ./memory { Apology, Memory, Reaction, Stop }
 import ./outburst { Outburst }
 import ./week { Kindness, Scene, Week }
@@ -117,147 +117,19 @@ pub fn Game.play(edit self, move: Move) -> Bool {
   claim result == laws.is_allowed(old self, move)
   claim result or identical(self, old self)
 
+  // A move that's made keeps the law on each subject.
+  claim if result { laws.of_the_week(old self, move, self) }
+  claim if result { laws.of_remarks(old self, move, self) }
+  claim if result { laws.of_quiet_words(old self, move, self) }
+  claim if result { laws.of_outbursts(old self, self) }
+  claim if result { laws.of_goodwill(old self, move, self) }
+  claim if result { laws.of_promises_and_hurt(old self, move, self) }
+  claim if result { laws.of_stopped_slights(old self, self) }
+  claim if result { laws.of_apologies(old self, move, self) }
+
   // The other claims are about calls that return. Only a sum too large for an Int can stop one.
   claim terminates
   claim never panics except [Game.earn, prelude.Slice.sum]
-
-  // Any retort can be spoken, or swallowed.
-  claim if old @phase is :choosing(_) and move is :speak | :swallow {
-    result and @ledger.remarks.size == old @ledger.remarks.size + 1
-  }
-
-  // A remark is never lost or rewritten, and one that's out stays out.
-  claim @ledger.remarks.size >= old @ledger.remarks.size
-  claim every id, remark in old @ledger.remarks {
-    @ledger.remarks[id].slight == remark.slight
-      and (remark.fate == :held or @ledger.remarks[id] == remark)
-  }
-
-  // Only a remark's fate ever changes, and only when it's really aired.
-  claim every id, remark in old @ledger.remarks {
-    @ledger.remarks[id] == Remark { ..remark, fate: laws.fate_due(old self, move, remark) }
-  }
-
-  // A retort is written down only as it's answered, under the day that it really happened.
-  claim every id in old @ledger.remarks.size..@ledger.remarks.size {
-    move is :speak | :swallow and @ledger.remarks[id].day == old @day
-  }
-
-  // Nothing gets into an éclair unless the player swallows it.
-  claim every id in old @ledger.remarks.size..@ledger.remarks.size {
-    old @phase == :choosing(@ledger.remarks[id].slight)
-      and @ledger.remarks[id].fate == (if move == :swallow { :held } else { :spoken })
-  }
-
-  // The remark that a quiet word is about really does come out.
-  claim if result and @phase is :confided(aired, _) {
-    move is :confide(id)
-      and @ledger.remarks[id].slight == aired
-      and @ledger.remarks[id].fate == :confided
-  }
-
-  // A quiet word about an overfull éclair sets it off at that remark's culprit. Any other goes as
-  // well as the remark's own lump allows.
-  claim if result and move is :confide(id) {
-    slight = (old @ledger.remarks)[id].slight
-    if (old @ledger).is_overfull(slight.gripe.subject) {
-      @phase == :brink(slight.culprit, slight.gripe.subject)
-    } else {
-      @phase == :confided(slight, laws.hardness_due((old @ledger).held_about(slight.gripe), @day))
-    }
-  }
-
-  // The brink always leads to an outburst, at that listener, and nothing else leads to one.
-  claim if result and old @phase is :brink(listener, subject) {
-    @phase is :tirade(outburst)
-      and outburst.listener == listener
-      and outburst.subject == subject
-      and outburst.day == old @day
-      and @ledger.outbursts == old @ledger.outbursts + [outburst]
-  } else {
-    @ledger.outbursts == old @ledger.outbursts
-  }
-
-  // Each speech is given once, and then answered once.
-  claim if result { (@phase is :tirade(_)) == (old @phase is :brink(..)) }
-  claim if result and old @phase is :tirade(outburst) {
-    @phase is :reckoning(answered, _) and answered == outburst
-  }
-
-  claim if result and @phase is :reckoning(outburst, _) { old @phase == :tirade(outburst) }
-
-  // Goodwill changes by just what's due, and only for the person that it's due to.
-  claim if result {
-    every person: Person {
-      @goodwill(person)
-        == (old self).goodwill(person) + laws.goodwill_due(old self, move, @phase, person)
-    }
-  }
-
-  // Promises and wounds come and go just as they're due to.
-  claim if result {
-    every person: Person {
-      @memory.promise(person) == laws.promise_due(old self, move, @phase, person)
-    }
-  }
-
-  claim every person: Person {
-    if result and move != :apologize(person) {
-      @memory.wounds(person)
-        == (old @memory).wounds(person) + laws.wounds_due(old self, move, person)
-    }
-  }
-
-  // A card tells the truth about them.
-  claim if result and @phase is :spoke(slight, reaction) {
-    laws.describes(reaction, old self, self, slight.culprit)
-  }
-
-  claim if result and @phase is :reckoning(outburst, reaction) {
-    laws.describes(reaction, old self, self, outburst.listener)
-  }
-
-  // A slight is stopped just when there's a promise for it. That's used up, and nothing gets into
-  // the ledger, from which the éclairs, the tally and the accusations are all made.
-  claim if result and @phase is :choosing(slight) | :stopped(slight) {
-    @phase == laws.slight_due(old self, slight)
-  }
-
-  claim if result and @phase is :stopped(slight) {
-    @memory.promise(slight.culprit) is none
-      and identical(@ledger, old @ledger)
-      and @memory.stops == old @memory.stops + [Stop { day: @day, slight }]
-  } else {
-    @memory.stops == old @memory.stops
-  }
-
-  // Hurt ends only by an apology to that person.
-  claim every person: Person {
-    if (old @memory).is_hurt(person) and not @memory.is_hurt(person) { move == :apologize(person) }
-  }
-
-  // An apology takes all that person's wounds, and leaves none for another. It lets nothing out.
-  claim if result and move is :apologize(person) {
-    @phase is :apologized(apology)
-      and apology.person == person
-      and apology.day == @day
-      and apology.wounds == (old @memory).wounds(person)
-      and @memory.wounds(person).is_empty()
-      and @memory.apologies == old @memory.apologies + [apology]
-      and identical(@ledger, old @ledger)
-  } else {
-    @memory.apologies == old @memory.apologies
-  }
-
-  // The player is let go just when somebody has no goodwill left. Otherwise the week goes on.
-  claim @week == old @week
-  claim if result {
-    if any person: Person { (old self).goodwill(person) <= 0 } {
-      @phase is :dismissed(_) and @day == old @day
-    } else {
-      laws.is_next(old self, move, self)
-    }
-  }
 
   match (copy @phase, move) {
     (:morning, :carry_on) => @begin_scene(0)
@@ -339,11 +211,6 @@ fn Game.hear_answer(edit self, outburst: Outburst) {
 
 fn Game.confide(edit self, id: Int) -> Bool {
   proved require @phase == :evening
-  claim if result
-      and (old @ledger.remarks).get(id) is some(remark)
-      and (old @ledger).is_overfull(remark.slight.gripe.subject) {
-    @phase == :brink(remark.slight.culprit, remark.slight.gripe.subject)
-  }
 
   lump = @ledger.lump_with(id) else return false
   slight = copy @ledger.remarks[id].slight
