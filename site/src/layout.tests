@@ -1,6 +1,7 @@
 import random
 import test_tabs { BrowserTab, css, open_tab }
 import ./playing { carry_on, open_save, save_key }
+import ./random_play { Odds }
 import ./rules/kitchen { Day, Subject }
 import ./saves { save_at_each_card, save_on_each_evening, save_on_evening, save_when }
 import ./script/deal { last_week }
@@ -71,8 +72,8 @@ test "on any evening, the sign, the card and the éclairs' labels are in sight t
   tab = open_tab("/")
   tab.set_reduced_motion(true)
   var rng = random.new(Int(notice))
-  for share_said in [0.0, 0.0, 0.1, 0.1, 0.2, 0.2, 0.4, 0.4] {
-    for save in save_on_each_evening(1 + rng.below(last_week), share_said) {
+  for speak in [0.0, 0.0, 0.1, 0.1, 0.2, 0.2, 0.4, 0.4] {
+    for save in save_on_each_evening(1 + rng.below(last_week), Odds { speak, converse: 0.3 }) {
       show(tab, save, notice)
       parts = tab.bounding_boxes(css("h1, .notice, .story, .story footer, .place h2, .amount"))
       expect parts.filter(box => box.y < 0.0 or box.y + box.height > 800.0) == []

@@ -1,13 +1,11 @@
 // Plays whole weeks on the page, beside a game of the test's own, and reads every screen back. The
 // proofs are about the game, and can't say that the page shows it truly.
-import random
 import test_tabs { BrowserTab, css }
 import ./playing { open_save, stances }
+import ./random_play { Odds, choices, kind_of_card, kinds_of_card, random_turns }
 import ./rules/game { Game, Move }
 import ./rules/kitchen { Person, Subject }
 import ./rules/lump { Fate }
-import ./saves { choices }
-import ./script/deal { deal }
 import ./speech/amends { pardon, plea }
 import ./speech/prose { capitalized, signed, units }
 import ./speech/reply { points }
@@ -196,37 +194,35 @@ fn check_notebook(tab: BrowserTab, game: Game) {
   })
 }
 
-// Mostly swallows, and has a quiet word whenever it can. Returns the heading of the last card.
-fn play_week(week: Int) -> Text {
-  tab = open_save("\{\"week\":{week}}")
-  var game = Game(deal(week)), rng = random.new(week)
-  while not game.is_over() {
-    var move = rng.choice(choices(game)) else :carry_on
-    if move == :speak and rng.chance(0.7) { move = :swallow }
-    tab.click(button(game, move))
-    next = after(game, move)
-    check_figures(tab, next)
-    check_card(tab, game, next)
-    game = next
-  }
+const odds = Odds { speak: 0.15, converse: 1.0 }
 
-  heading = tab.texts(css(".story h2"))[0]
-  check_notebook(tab, game)
-  heading
-}
-
-// Between them, these weeks reach every ending, and burst every éclair.
+// There's a week for each way of reaching each ending.
 const endings: List<(Int, Text)> = [
-  (242, "Light as choux"),
-  (213, "Holding together"),
-  (2, "Holding together"),
-  (70, "The perfect employee"),
-  (289, "The perfect employee"),
-  (5, "Let go on a Thursday"),
+  (328, "Light as choux"),
+  (42, "Holding together"),       // By the units never said.
+  (59, "Holding together"),       // By somebody's hurt.
+  (9, "The perfect employee"),    // By the units never said.
+  (456, "The perfect employee"),  // By an overfull éclair.
+  (7, "Let go on a Thursday"),
 ]
 
 test "every screen of a week agrees with the game" with test_tabs {
   set_time_limit(300s)
   (week, heading) = endings[each(0..endings.size)]
-  expect play_week(week) == heading
+  tab = open_save("\{\"week\":{week}}")
+  turns = random_turns(week, odds)
+  for turn in turns {
+    tab.click(button(turn.before, turn.move))
+    check_figures(tab, turn.after)
+    check_card(tab, turn.before, turn.after)
+  }
+
+  expect tab.texts(css(".story h2")) == [heading]
+  check_notebook(tab, turns[turns.size - 1].after)
+}
+
+test "between them, those weeks show every kind of card, and burst every éclair" {
+  games = endings.flat_map(((week, _)) => random_turns(week, odds)).map(turn => turn.after)
+  expect Set.of(games.map(game => "{kind_of_card(game.phase)}")).size == kinds_of_card
+  expect Subject.all.all(subject => games.any(game => game.outburst()?.subject == subject))
 }

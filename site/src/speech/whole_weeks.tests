@@ -1,10 +1,8 @@
 // Plays real weeks at random, and holds the words of each outburst to a plain list of what's been
 // swallowed. Of those words, the proofs only cover the evidence.
-import random
-import ../rules/game { Game, Move }
+import ../random_play { Odds, random_turns }
 import ../rules/kitchen { Day, Person, Slight }
 import ../rules/outburst { Outburst }
-import ../script/deal { deal }
 import ../script/script { slights }
 import ./reply { Finding, asides, points }
 import ./tirade { compose }
@@ -85,30 +83,28 @@ fn check_address(outburst: Outburst, swallowed: [Slight]) {
 }
 
 test "a speech and its answer name just what was swallowed and not yet aired" {
-  var rng = random.new(1), outbursts = 0
+  var outbursts = 0
   for week in 1..=40 {
-    var game = Game(deal(week)), swallowed = List<Grievance>()
-    while not game.is_over() {
-      var move = Move.carry_on
-      if game.phase is :choosing(slight) {
-        move = if rng.chance(0.85) { :swallow } else { :speak }
-        if move == :swallow { swallowed.push(Grievance { slight, day: game.day }) }
-      } else if game.phase is :tirade(outburst) {
-        check_words(outburst, swallowed.map(held => held.slight))
-        check_particulars(outburst, swallowed, game.day)
-        check_address(outburst, swallowed.map(held => held.slight))
-        swallowed.retain(held => held.slight.gripe.subject != outburst.subject)
-        outbursts += 1
-      } else if game.phase is :confided(aired, _) {
-        swallowed.retain(held => held.slight != aired)
-      } else if game.phase == :evening and rng.choice(game.ledger.held()) is some(remark) {
-        move = :confide(remark.id)
+    var swallowed = List<Grievance>()
+    turns = random_turns(week, Odds { speak: 0.15, converse: 1.0 })
+    for turn in turns {
+      day = turn.before.day
+      match (turn.before.phase, turn.move) {
+        (:choosing(slight), :swallow) => swallowed.push(Grievance { slight, day })
+        (:confided(aired, _), _) => swallowed.retain(held => held.slight != aired)
+        (:tirade(outburst), _) => {
+          check_words(outburst, swallowed.map(held => held.slight))
+          check_particulars(outburst, swallowed, day)
+          check_address(outburst, swallowed.map(held => held.slight))
+          swallowed.retain(held => held.slight.gripe.subject != outburst.subject)
+          outbursts += 1
+        }
+        else => {}
       }
-
-      expect game.play(move)
     }
 
-    expect game.ledger.total_filling() == swallowed.sum(held => held.slight.units)
+    ended = turns[turns.size - 1].after
+    expect ended.ledger.total_filling() == swallowed.sum(held => held.slight.units)
   }
 
   expect outbursts > 40
@@ -116,30 +112,21 @@ test "a speech and its answer name just what was swallowed and not yet aired" {
 
 // “Hurt” and “promise” are the game's own words, which a player takes as news of the rules.
 test "an answer only speaks of hurt or a promise if the kitchen remembers one" {
-  var rng = random.new(1), heard_unhurt = Set<(Person, Finding)>()
+  var heard_unhurt = Set<(Person, Finding)>()
   for week in 1..=400 {
-    var game = Game(deal(week))
-    while not game.is_over() {
-      var move = Move.carry_on
-      if game.phase is :choosing(_) {
-        move = if rng.chance(0.9) { :swallow } else { :speak }
+    for turn in random_turns(week, Odds { speak: 0.1, converse: 0.0 }) {
+      :reckoning(outburst, _) = turn.after.phase else continue
+      listener = outburst.listener
+      is_hurt = turn.after.memory.is_hurt(listener)
+      has_promised = turn.after.memory.promise(listener) is not none
+      for point in points(outburst) {
+        if not is_hurt { heard_unhurt.add((listener, point.finding)) }
       }
 
-      if game.phase is :reckoning(outburst, _) {
-        listener = outburst.listener
-        is_hurt = game.memory.is_hurt(listener)
-        for point in points(outburst) {
-          if not is_hurt { heard_unhurt.add((listener, point.finding)) }
-        }
-
-        for text in points(outburst).map(point => point.text) + asides(outburst) {
-          expect is_hurt or not text.lower_ascii().contains("hurt")
-          expect game.memory.promise(listener) is not none
-            or not text.lower_ascii().contains("promise")
-        }
+      for text in points(outburst).map(point => point.text) + asides(outburst) {
+        expect is_hurt or not text.lower_ascii().contains("hurt")
+        expect has_promised or not text.lower_ascii().contains("promise")
       }
-
-      expect game.play(move)
     }
   }
 
