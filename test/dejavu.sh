@@ -9,7 +9,7 @@ fi
 
 printed=$(scripts/in-dejavu.sh stet eval site/src/cards/evening.stet --for 5m <<'END'
 check_busy_evening(open_save(save_on_evening(24, :thursday, [])), 11); "in sight"
-check_busy_evening(open_unsaved(save_on_evening(24, :thursday, [])), 11); "in sight"
+tab = open_tab("/"); show_save(tab, save_on_evening(24, :thursday, []), :full_storage); check_busy_evening(tab, 11); "in sight"
 END
 )
 echo "$printed"

@@ -1,9 +1,9 @@
 import random
-import test_tabs { BrowserTab, css, open_tab }
-import ./playing { carry_on, open_save, save_key }
+import test_tabs { css, open_tab }
+import ./playing { Mishap, open_save, save_key, show_save }
 import ./random_play { Odds }
 import ./rules/kitchen { Day, Subject }
-import ./saves { save_at_each_card, save_on_each_evening, save_on_evening, save_when }
+import ./weeks { save_at_each_card, save_on_each_evening, save_on_evening, save_when }
 import ./script/deal { last_week }
 
 // The page clips whatever runs off its side, so each box of words has to be asked.
@@ -20,7 +20,7 @@ test "no words spill out of their box, on any card at any width" with test_tabs 
   tab.set_reduced_motion(true)
   var spills = Set<Text>()
   for save in save_at_each_card() {
-    tab.store(:local, save_key, save)
+    tab.store(:local, save_key, save.text())
     for width in widths {
       tab.resize(width, 800)
       for box in boxes.filter(tag => tab.count(css(tag)) > 0) {
@@ -43,38 +43,17 @@ test "four promises fit beside the tickets, and on a phone" with test_tabs {
   expect not tab.overflows_horizontally(css(".standing"))
 }
 
-type Notice = no_notice | refused_move | unsaved
-
-// The save's last move has to be carrying on.
-fn show(tab: BrowserTab, save: Str, notice: Notice) {
-  stored: Text = match notice {
-    :no_notice => save
-    :refused_move => save.replace("]", `,"speak"]`)
-    :unsaved => save.replace(`,"carry_on"]`, "]")
-  }
-
-  tab.resize(1280, 800)
-  tab.set_storage_full(false)
-  tab.store(:local, save_key, stored)
-  tab.reload()
-  if notice == :unsaved {
-    tab.set_storage_full(true)
-    carry_on(tab)
-  }
-
-  expect tab.is_visible(css(".notice")) == (notice != :no_notice)
-}
-
 test "on any evening, the sign, the card and the éclairs' labels are in sight together"
     with test_tabs {
   set_time_limit(300s)
-  notice = each(Notice.all)
+  mishap = each(Mishap.all)
   tab = open_tab("/")
   tab.set_reduced_motion(true)
-  var rng = random.new(Int(notice))
+  tab.resize(1280, 800)
+  var rng = random.new(Int(mishap))
   for speak in [0.0, 0.0, 0.1, 0.1, 0.2, 0.2, 0.4, 0.4] {
     for save in save_on_each_evening(1 + rng.below(last_week), Odds { speak, converse: 0.3 }) {
-      show(tab, save, notice)
+      show_save(tab, save, mishap)
       parts = tab.bounding_boxes(css("h1, .notice, .story, .story footer, .place h2, .amount"))
       expect parts.filter(box => box.y < 0.0 or box.y + box.height > 800.0) == []
       expect not tab.bounding_box(css(".story footer")).overlaps(tab.bounding_box(css(".counter")))
@@ -100,7 +79,8 @@ test "a long speech, “Breathe” and the éclairs' labels are all in sight" wi
   save = save_when(week, [], game => game.day == day and game.outburst()?.subject == subject)
   tab = open_tab("/")
   tab.set_reduced_motion(true)
-  show(tab, save, each(Notice.all))
+  tab.resize(1280, 800)
+  show_save(tab, save, each(Mishap.all))
 
   parts = tab.bounding_boxes(css(".speech p")) + [tab.bounding_box("Breathe")]
   labels = tab.bounding_boxes(css(".place h2, .amount"))

@@ -1,6 +1,6 @@
 import test_tabs { BrowserTab, css }
 import ./playing { open_save, save_key, start, survive_week, swallow }
-import ./saves { save_on_evening }
+import ./weeks { save_on_evening }
 
 with test_tabs
 
@@ -86,7 +86,7 @@ test "a second heading's equal rows are in the week's order, and sorting makes n
   expect culprits_and_units(tab) == "Bastien 3, Odile 4, Bastien 2, Mimi 2"
   expect column(tab, 6) == ["Burst at Pim", "Burst at Pim", "Burst at Pim", "Still inside"]
   tab.click("Close")
-  expect tab.screen() == screen and tab.stored(:local, save_key) == save
+  expect tab.screen() == screen and tab.stored(:local, save_key) == save.text()
 }
 
 test "Shift and a click adds a second heading, which settles the first one's ties" {

@@ -1,6 +1,9 @@
-import test_tabs { BrowserTab, css, open_blank_tab, open_tab }
-import ./playing { carry_on, choose_week, save_key, says_unsaved, start, start_over }
-import ./saves { save_at_each_card }
+import test_tabs { BrowserTab, css, open_tab }
+import ./playing {
+  carry_on, choose_week, notice, open_stored, refused_notice, save_key, start, start_over,
+  unsaved_notice,
+}
+import ./weeks { save_at_each_card }
 
 with test_tabs
 
@@ -8,16 +11,6 @@ const unreadable = `{"week":`
 const refused = `{"rules":2,"week":1,"moves":["carry_on","swallow","speak","carry_on","speak"]}`
 const refused_at_once = `{"rules":2,"week":1,"moves":[{"confide":-1}]}`
 const outdated = `{"week":74,"moves":["carry_on","swallow"]}`
-
-fn open_damaged(text: Str) -> BrowserTab {
-  tab = open_blank_tab()
-  tab.store(:local, save_key, text)
-  tab.visit("/")
-  tab
-}
-
-// This only finds one that a screen reader would announce.
-fn notice(tab: BrowserTab) -> Text { tab.texts(css("[role=alert] .notice")).join("") }
 
 type Press = move | restart | first_week | other_week
 
@@ -32,7 +25,7 @@ fn press(tab: BrowserTab, button: Press) {
 
 test "a save that can't be read opens the first week, with a notice, and is left alone" {
   text = each(unreadable, "", "null", `{"rules":2,"week":7,"moves":["dance"]}`)
-  tab = open_damaged(text)
+  tab = open_stored(text)
   for _ in 0..2 {
     expect notice(tab) == "Your save is damaged and couldn’t be read, so this is the first week."
     expect tab.texts(css(".week, .story h2")) == ["Week 1", "Monday"]
@@ -42,8 +35,8 @@ test "a save that can't be read opens the first week, with a notice, and is left
 }
 
 test "a save resumes just before a move that the rules refuse, with a notice" {
-  tab = open_damaged(refused)
-  expect notice(tab).ends_with("the rest of the week was lost.")
+  tab = open_stored(refused)
+  expect notice(tab) == refused_notice
   expect tab.is_visible("You pipe 3 units into the Credit éclair.")
   expect tab.texts(css(".goodwill")) == ["5", "5", "5", "5"]
   expect tab.stored(:local, save_key) == refused and tab.stored_keys(:local) == [save_key]
@@ -57,7 +50,7 @@ test "a save resumes just before a move that the rules refuse, with a notice" {
 }
 
 test "a move, or starting a week, saves a sound week and ends the notice" {
-  tab = open_damaged(each(unreadable, refused, refused_at_once, outdated))
+  tab = open_stored(each(unreadable, refused, refused_at_once, outdated))
   expect notice(tab) != ""
   press(tab, each(Press.all))
   screen = tab.screen()
@@ -67,14 +60,14 @@ test "a move, or starting a week, saves a sound week and ends the notice" {
 }
 
 test "they end it when there's no room to save, too" {
-  tab = open_damaged(each(unreadable, refused, outdated))
+  tab = open_stored(each(unreadable, refused, outdated))
   tab.set_storage_full(true)
   press(tab, each(Press.all))
-  expect tab.count(css(".notice")) == 1 and says_unsaved(tab)
+  expect tab.count(css(".notice")) == 1 and notice(tab) == unsaved_notice
 }
 
 test "a tab that shows a damaged save can't overwrite a week that it has missed" {
-  tab = open_damaged(each(unreadable, refused, outdated))
+  tab = open_stored(each(unreadable, refused, outdated))
   unseen = each(`{"rules":2,"week":99,"moves":["carry_on"]}`, `{"rules":2,"week":1,"moves":[]}`)
   tab.store(:local, save_key, unseen, is_heard: false)
   press(tab, each(Press.all))
@@ -95,14 +88,14 @@ test "a first visit gets no notice, and nor does a sound save on any card" {
   tab = open_tab("/")
   expect notice(tab) == "" and tab.stored_keys(:local).is_empty()
   for save in save_at_each_card() {
-    tab.store(:local, save_key, save)
+    tab.store(:local, save_key, save.text())
     tab.reload()
-    expect notice(tab) == "" and tab.stored(:local, save_key) == save
+    expect notice(tab) == "" and tab.stored(:local, save_key) == save.text()
   }
 }
 
 test "a save from the old rules opens its week on Monday, with a notice until the first move" {
-  tab = open_damaged(outdated)
+  tab = open_stored(outdated)
   for _ in 0..2 {
     expect notice(tab).starts_with("The rules have changed")
     expect tab.texts(css(".week, .story h2")) == ["Week 74", "Monday"]
@@ -119,10 +112,10 @@ test "a save from the old rules opens its week on Monday, with a notice until th
 }
 
 test "that's the notice even if the old rules would have refused one of its moves" {
-  expect notice(open_damaged(`{"week":1,"moves":["speak"]}`)).starts_with("The rules have changed")
+  expect notice(open_stored(`{"week":1,"moves":["speak"]}`)).starts_with("The rules have changed")
 }
 
 test "an old save with no moves has lost nothing, and gets no notice" {
-  tab = open_damaged(`{"week":74,"moves":[]}`)
+  tab = open_stored(`{"week":74,"moves":[]}`)
   expect notice(tab) == "" and tab.texts(css(".week, .story h2")) == ["Week 74", "Monday"]
 }

@@ -1,23 +1,51 @@
 // Steps that the page tests share. Most play the first week, which is the same every time.
-import test_tabs { BrowserTab, css, open_tab }
+import test_tabs { BrowserTab, css, open_blank_tab, open_tab }
+import ./rules/game { Move }
 import ./rules/kitchen { Person }
+import ./weeks { SavedWeek }
 
 pub const save_key = "everything-you-didnt-say"
 
-pub fn open_save(text: Str) -> BrowserTab {
-  tab = open_tab("/")
+// Opens the page on whatever text is given for its save.
+pub fn open_stored(text: Str) -> BrowserTab {
+  tab = open_blank_tab()
   tab.store(:local, save_key, text)
-  tab.reload()
+  tab.visit("/")
   tab
 }
 
-// Makes the save's last move, which has to be carrying on, when there's no room to save it.
-pub fn open_unsaved(text: Str) -> BrowserTab {
-  tab = open_save(text.replace(`,"carry_on"]`, "]"))
-  tab.set_storage_full(true)
-  carry_on(tab)
-  expect says_unsaved(tab)
-  tab
+pub fn open_save(save: SavedWeek) -> BrowserTab { open_stored(save.text()) }
+
+// This only finds one that a screen reader would announce, and is empty if there's none.
+pub fn notice(tab: BrowserTab) -> Text { tab.texts(css("[role=alert] .notice")).join("") }
+
+pub const refused_notice = "Your save is damaged: it has a move that the rules don’t allow. You’re just before that move, and the rest of the week was lost."
+pub const unsaved_notice = "Your moves aren’t being saved, and a reload would lose them. Storage may be full, or another tab may have saved first."
+
+pub table Mishap | notice: Str {
+  nothing        | ""
+  refused_move   | refused_notice
+  full_storage   | unsaved_notice
+}
+
+// Brings a tab to the card that a save ends on, under the mishap's notice. That card mustn't offer
+// a retort, and the move that led to it has to be carrying on.
+pub fn show_save(tab: BrowserTab, save: SavedWeek, mishap: Mishap) {
+  moves: List<Move> = match mishap {
+    :nothing => save.moves
+    :refused_move => save.moves + [:speak]
+    :full_storage => save.moves[..save.moves.size - 1]
+  }
+
+  tab.set_storage_full(false)
+  tab.store(:local, save_key, SavedWeek { ..save, moves }.text())
+  tab.reload()
+  if mishap == :full_storage {
+    tab.set_storage_full(true)
+    carry_on(tab)
+  }
+
+  expect notice(tab) == mishap.notice
 }
 
 pub fn start() -> BrowserTab {
@@ -40,10 +68,6 @@ pub fn choose_week(tab: BrowserTab, typed: Str) {
 // What it says beside each person's goodwill.
 pub fn stances(tab: BrowserTab) -> List<Text> {
   Person.all.map(person => tab.texts(css(".standing.{person.name} .stance")).join(" "))
-}
-
-pub fn says_unsaved(tab: BrowserTab) -> Bool {
-  tab.texts(css("[role=alert] .notice")).any(text => text.contains("aren’t being saved"))
 }
 
 pub fn carry_on(tab: BrowserTab, times: Int = 1) {

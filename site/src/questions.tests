@@ -1,6 +1,6 @@
 import test_tabs { BrowserTab, css, open_tab }
 import ./playing { carry_on, choose_week, open_save, save_key, start, swallow }
-import ./saves { save_on_evening }
+import ./weeks { save_on_evening }
 
 with test_tabs
 

@@ -1,6 +1,6 @@
 import test_tabs { BrowserTab, css }
 import ./playing { answer, carry_on, open_save, speak, start }
-import ./saves { save_on_evening }
+import ./weeks { save_on_evening }
 
 test "the rail follows the day's scenes and everybody's goodwill" with test_tabs {
   tab = start()

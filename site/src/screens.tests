@@ -1,7 +1,7 @@
 // Plays whole weeks on the page, beside a game of the test's own, and reads every screen back. The
 // proofs are about the game, and can't say that the page shows it truly.
 import test_tabs { BrowserTab, css }
-import ./playing { open_save, stances }
+import ./playing { open_stored, stances }
 import ./random_play { Odds, choices, kind_of_card, kinds_of_card, random_turns }
 import ./rules/game { Game, Move }
 import ./rules/kitchen { Person, Subject }
@@ -209,7 +209,7 @@ const endings: List<(Int, Text)> = [
 test "every screen of a week agrees with the game" with test_tabs {
   set_time_limit(300s)
   (week, heading) = endings[each(0..endings.size)]
-  tab = open_save("\{\"week\":{week}}")
+  tab = open_stored("\{\"week\":{week}}")
   turns = random_turns(week, odds)
   for turn in turns {
     tab.click(button(turn.before, turn.move))

@@ -1,8 +1,9 @@
 import test_tabs { BrowserTab, css, open_tab }
 import ./playing {
-  choose_week, open_save, save_key, says_unsaved, start, start_over, survive_week, swallow,
+  choose_week, notice, open_stored, save_key, start, start_over, survive_week, swallow,
+  unsaved_notice,
 }
-import ./saves { save_at_each_card }
+import ./weeks { save_at_each_card }
 
 with test_tabs
 
@@ -40,7 +41,7 @@ test "when two tabs answer the same card at once, the later answer is dropped" {
 }
 
 test "no move in a save is made after one that the rules don't allow" {
-  tab = open_save(
+  tab = open_stored(
     `{"rules":2,"week":1,"moves":["speak","carry_on","swallow","swallow",{"confide":0}]}`
   )
   expect tab.texts(css(".amount")) == ["0 of 8", "0 of 8", "0 of 8", "0 of 8"]
@@ -104,7 +105,8 @@ fn check_keeps_unseen_week(tab: BrowserTab, shown: Str, steps: fn()) {
 test "no button on any card overwrites a week that its tab hasn't shown, and each catches up" {
   set_time_limit(120s)
   tab = open_tab("/")
-  for shown in save_at_each_card() {
+  for save in save_at_each_card() {
+    shown = save.text()
     tab.store(:local, save_key, shown)
     for label in tab.texts(css(".story button")) {
       check_keeps_unseen_week(tab, shown, () => {
@@ -128,7 +130,7 @@ test "a week can be started over when there's no room to save it" {
 }
 
 test "a tab whose last save failed can't overwrite a week that it has missed" {
-  tab = open_save(each(`{"week":1}`, "custard"))
+  tab = open_stored(each(`{"week":1}`, "custard"))
   tab.set_storage_full(true)
   tab.click("Tie your apron")
   tab.set_storage_full(false)
@@ -137,5 +139,5 @@ test "a tab whose last save failed can't overwrite a week that it has missed" {
   for _ in 0..2 { start_over(tab) }
   choose_week(tab, "12")
   expect tab.stored(:local, save_key) == unseen
-  expect says_unsaved(tab)
+  expect notice(tab) == unsaved_notice
 }

@@ -1,8 +1,10 @@
 // What the page says while its week isn't saved.
 import random
 import test_tabs { BrowserTab, css, open_tab }
-import ./playing { carry_on, choose_week, save_key, says_unsaved, start, start_over, swallow }
-import ./saves { save_text }
+import ./playing {
+  carry_on, choose_week, notice, save_key, start, start_over, swallow, unsaved_notice,
+}
+import ./weeks { SavedWeek }
 
 with test_tabs
 
@@ -15,19 +17,19 @@ fn start_with_no_room() -> BrowserTab {
 
 test "a notice that can't be dismissed stays until there's room, and the week is saved" {
   tab = start_with_no_room()
-  expect says_unsaved(tab) and tab.count(css("[role=alert] button")) == 0
+  expect notice(tab) == unsaved_notice and tab.count(css("[role=alert] button")) == 0
   expect not tab.screen().contains("couldn't be saved on this device")
   tab.click(css(".notice"))
   tab.press("escape")
   swallow(tab)
   tab.click(css(".swallow"))
   filling: List<Text> = ["3 of 8", "0 of 8", "0 of 8", "2 of 8"]
-  expect says_unsaved(tab) and tab.texts(css(".amount")) == filling
+  expect notice(tab) == unsaved_notice and tab.texts(css(".amount")) == filling
 
   tab.set_storage_full(false)
-  expect says_unsaved(tab)
+  expect notice(tab) == unsaved_notice
   carry_on(tab)
-  expect not says_unsaved(tab)
+  expect notice(tab) == ""
   tab.reload()
   expect tab.has_text(css(".story"), "butter") and tab.has_text(css(".nameplate"), "Odile")
   expect tab.texts(css(".amount")) == filling and tab.count(css(".notice")) == 0
@@ -41,7 +43,7 @@ test "it stays until a reload if another tab saves first, and that tab's save is
   second.click(css(".say"))
   for button in [css(".swallow"), css(".carry-on"), css(".swallow")] {
     first.click(button)
-    expect says_unsaved(first) and not says_unsaved(second)
+    expect notice(first) == unsaved_notice and notice(second) == ""
     expect first.stored(:local, save_key) == `{"rules":2,"week":1,"moves":["carry_on","speak"]}`
   }
 
@@ -53,7 +55,7 @@ test "it stays until a reload if another tab saves first, and that tab's save is
 test "a new card isn't described by it, which would announce it at every move" {
   tab = start_with_no_room()
   description = tab.attribute(css(".story"), "aria-describedby") else panic("the card has one")
-  expect says_unsaved(tab) and tab.count(css("#{description} .notice")) == 0
+  expect notice(tab) == unsaved_notice and tab.count(css("#{description} .notice")) == 0
 }
 
 test "it's in sight above the card after every move, even in a small window" {
@@ -64,9 +66,9 @@ test "it's in sight above the card after every move, even in a small window" {
   tab.resize(width, height)
   for _ in 0..15 {
     tab.click(css(".swallow, .carry-on"))
-    notice = tab.bounding_box(css(".notice"))
-    expect 0.0 <= notice.y and notice.y + notice.height <= tab.bounding_box(css(".story")).y
-    expect notice.y + notice.height <= F64(height)
+    box = tab.bounding_box(css(".notice"))
+    expect 0.0 <= box.y and box.y + box.height <= tab.bounding_box(css(".story")).y
+    expect box.y + box.height <= F64(height)
   }
 }
 
@@ -86,7 +88,7 @@ fn take_step(tab: BrowserTab, step: Step, new_week: Int) {
     :fill => tab.set_storage_full(true)
     :free => tab.set_storage_full(false)
     :other_tab_saves(is_heard) =>
-      tab.store(:local, save_key, save_text(new_week, []), is_heard: is_heard)
+      tab.store(:local, save_key, SavedWeek { week: new_week }.text(), is_heard: is_heard)
   }
 }
 
@@ -118,7 +120,7 @@ test "the notice shows just when a reload would lose what the player has done" {
       }
     }
 
-    expect says_unsaved(tab) == is_unsaved
+    expect notice(tab) == (if is_unsaved { unsaved_notice } else { "" })
     states.add((is_unsaved, has_missed_save))
   }
 

@@ -2,7 +2,7 @@
 import test_tabs { BrowserTab, css }
 import ../playing { carry_on, open_save, swallow }
 import ../rules/kitchen { Day, Subject }
-import ../saves { save_on_evening, save_when }
+import ../weeks { save_on_evening, save_when }
 
 with test_tabs
 

@@ -1,6 +1,6 @@
 import test_tabs { css }
 import ../playing { answer, carry_on, open_save, stances, start, swallow }
-import ../saves { save_on_evening, save_when }
+import ../weeks { save_on_evening, save_when }
 
 test "a Monday of swallowing bursts at Pim, who did none of it" with test_tabs {
   tab = start()

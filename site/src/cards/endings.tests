@@ -1,6 +1,6 @@
 import test_tabs { css }
 import ../playing { carry_on, open_save, speak, start, survive_week, swallow }
-import ../saves { save_at_end }
+import ../weeks { save_at_end }
 
 with test_tabs
 

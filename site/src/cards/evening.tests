@@ -1,9 +1,9 @@
-import test_tabs { BrowserTab, css }
+import test_tabs { BrowserTab, css, open_tab }
 import ../playing {
-  answer, carry_on, open_save, open_unsaved, speak, stances, start, swallow, work_day,
+  Mishap, answer, carry_on, open_save, show_save, speak, stances, start, swallow, work_day,
 }
 import ../rules/kitchen { Subject }
-import ../saves { save_on_evening }
+import ../weeks { save_on_evening }
 
 with test_tabs
 
@@ -179,7 +179,9 @@ test "a busy evening leaves the éclairs' labels in sight, and every topic in re
 
 test "they stay in sight with a notice above it" {
   set_time_limit(120s)
-  check_busy_evening(open_save(save_on_evening(74, :thursday, []).replace("]", `,"speak"]`)), 16)
+  tab = open_tab("/")
+  show_save(tab, save_on_evening(74, :thursday, []), :refused_move)
+  check_busy_evening(tab, 16)
 }
 
 // With its three apologies, this was the busiest in a search of 50,000 weeks.
@@ -199,8 +201,8 @@ test "they stay in sight with apologies too" {
 
 test "they stay in sight where a wide font crowds them, whether or not moves are being saved" {
   set_time_limit(120s)
-  save = save_on_evening(24, :thursday, [])
-  tab = if each(false, true) { open_unsaved(save) } else { open_save(save) }
+  tab = open_tab("/")
+  show_save(tab, save_on_evening(24, :thursday, []), each(Mishap.nothing, Mishap.full_storage))
   expect tab.texts(css(".apology b")) == ["Apologize to Bastien"]
   check_busy_evening(tab, 11)
 }

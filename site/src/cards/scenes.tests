@@ -1,10 +1,10 @@
 import test_tabs { css }
 import ../playing { answer, carry_on, open_save, stances, start, swallow }
-import ../saves { save_on_evening, save_when }
+import ../weeks { SavedWeek, save_on_evening, save_when }
 
 with test_tabs
 
-fn save_at(matter: Str, week: Int, said: [Str]) -> Text {
+fn save_at(matter: Str, week: Int, said: [Str]) -> SavedWeek {
   save_when(
     week,
     said,
