@@ -87,3 +87,20 @@ test "a long speech, “Breathe” and the éclairs' labels are all in sight" wi
   expect parts.size == 8 and labels.size == 8
   expect (parts + labels).filter(box => box.y < 0.0 or box.y + box.height > 800.0) == []
 }
+
+test "the notice that moves aren't saved is in sight above each card, even in a small window"
+    with test_tabs {
+  set_time_limit(120s)
+  (width, height) = each((1280, 800), (320, 568), (844, 340))
+  tab = open_tab("/")
+  tab.set_storage_full(true)
+  tab.click("Tie your apron")
+  tab.set_reduced_motion(true)
+  tab.resize(width, height)
+  for _ in 0..15 {
+    tab.click(css(".swallow, .carry-on"))
+    box = tab.bounding_box(css(".notice"))
+    expect 0.0 <= box.y and box.y + box.height <= tab.bounding_box(css(".story")).y
+    expect box.y + box.height <= F64(height)
+  }
+}

@@ -4,6 +4,17 @@ import ./weeks { save_on_evening }
 
 with test_tabs
 
+test "starting over asks first" {
+  tab = start()
+  swallow(tab)
+  tab.click("Start over")
+  tab.click("Keep going")
+  expect tab.count(css(".counter .dollop")) == 3
+  tab.click("Start over")
+  tab.click("Back to Monday")
+  expect tab.count(css(".counter .dollop")) == 0 and tab.is_visible("Tie your apron")
+}
+
 test "declining leaves a finished week as it was, and there's a way back to the first" {
   tab = open_save(save_on_evening(155, :sunday, ["the butter order", "the sandwich"]))
   carry_on(tab)
