@@ -183,6 +183,35 @@ test "a tab keeps its week if the save is damaged while it's open, and says so" 
   expect notice(tab) == "" and tab.is_visible("Of course.")
 }
 
+test "a tab that has missed the damage only catches up at first, and saves at the next press" {
+  tab = start()
+  tab.store(:local, save_key, unreadable, is_heard: false)
+  tab.click(css(".swallow"))
+  expect notice(tab).ends_with("Your next move will save this week again.")
+  expect tab.stored(:local, save_key) == unreadable
+
+  tab.click(css(".swallow"))
+  expect notice(tab) == ""
+  expect tab.stored(:local, save_key) == `{"rules":2,"week":1,"moves":["carry_on","swallow"]}`
+}
+
+test "a tab that has missed the mending only catches up, even to the week that it shows" {
+  save = SavedWeek { week: 5 }.text()
+  tab = open_stored(save)
+  tab.store(:local, save_key, unreadable)
+  tab.store(:local, save_key, save, is_heard: false)
+  carry_on(tab)
+  expect notice(tab) == "" and tab.stored(:local, save_key) == save
+}
+
+test "starting over mends a damaged save, even if the tab's week has no moves to forget" {
+  save = SavedWeek { week: 5 }.text()
+  tab = open_stored(save)
+  tab.store(:local, save_key, unreadable)
+  start_over(tab)
+  expect notice(tab) == "" and tab.stored(:local, save_key) == save
+}
+
 test "a save from the old rules opens its week on Monday, with a notice until the first move" {
   tab = open_stored(outdated)
   for _ in 0..2 {
