@@ -60,7 +60,7 @@ pub view Reckoning(outburst: Outburst, reaction: Reaction, game: Game) {
 
   asides = reply.asides(outburst)
 
-  if not asides.is_empty() { <p class="setting aside">{asides.join(" ")}</p> }
+  if not asides.is_empty() { <p class="setting">{asides.join(" ")}</p> }
   <Remembered person={outburst.listener} reaction={reaction}/>
 
   // The brink has already shown the slight beginning, so the story has to go back for it.
