@@ -20,40 +20,50 @@ live replayed = replay(deal(@week), if @is_outdated { [] } else { @save.value.mo
 pub live week = @save.value.week
 pub live progress = (@week, @replayed.moves_made)
 pub live current = @replayed.game
-pub live damage = find_damage()
-pub live is_unsaved = @save.has_failed
+pub live trouble = find_trouble()
 
-pub type Damage =
+// What's wrong with the save, which the player has to be told.
+pub type Trouble =
+  // This tab has a move or a new week that it couldn't save.
+  | unsaved
+  | outdated
+  | refused_move
   | unreadable
   // It became unreadable after this tab had read it, so the tab still has the week.
-  | remembered
-  | refused_move
-  | changed_rules
+  | unreadable_since_opened
 
-fn find_damage() -> Damage? {
-  if @is_outdated { return :changed_rules }
+// The player is told of the first of these that's true.
+fn find_trouble() -> Trouble? {
+  if @save.has_failed { return :unsaved }
+  if @is_outdated { return :outdated }
   if @replayed.moves_made < @save.value.moves.size { return :refused_move }
-
-  // If a save has failed since, the player has moved on, and is told that instead.
-  if not @save.is_unreadable or @is_unsaved { return none }
-  if @save.value == Save {} { :unreadable } else { :remembered }
+  if not @save.is_unreadable { return none }
+  if @save.value == Save {} { :unreadable } else { :unreadable_since_opened }
 }
 
-// If another tab has moved on meanwhile, the player was answering a card that has gone. Then
-// nothing is saved, and this tab catches up.
+// If the save has changed behind this tab's back, the player was answering a page that has gone.
+// Then `next` isn't saved, and this tab just catches up.
 fn replace_shown(next: Save) {
   (shown, was_unreadable) = (copy @save.value, @save.is_unreadable)
   @save.read_again()
-  if @save.is_unreadable != was_unreadable { return }
-  @save.change(it => if it == shown { it = next })
 
-  // A slot only writes a value that has changed, even over text that it can't read. So to start the
-  // very week that's standing in for that text, it has to go by way of another value.
-  if @save.is_unreadable and next == shown {
-    detour = Save { ..next, moves: [:carry_on] }
-    @save.change(it => if it == shown { it = detour })
-    @save.change(it => if it == detour { it = next })
-  }
+  // Text that can't be read leaves the value as it was. So `swap` wouldn't see that the save has
+  // just been damaged, or mended with the same week.
+  if @save.is_unreadable != was_unreadable { return }
+  if @save.is_unreadable and next == shown { write_again(shown) } else { swap(shown, next) }
+}
+
+// Saves `next`, unless another tab has saved something in place of `expected`.
+fn swap(expected: Save, next: Save) {
+  @save.change(it => if it == expected { it = next })
+}
+
+// A slot only writes a value that has changed, even over text that it can't read. So to save the
+// very week that's standing in for that text, it has to go by way of another value.
+fn write_again(shown: Save) {
+  detour = Save { ..shown, moves: [:carry_on] }
+  swap(shown, detour)
+  swap(detour, shown)
 }
 
 pub fn play(move: Move) {
