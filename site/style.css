@@ -1,4 +1,5 @@
 @import "stet/look";
+@import "./in_sight.css";
 
 @palette { color: #b4264d; gray: warm }
 

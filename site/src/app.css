@@ -13,11 +13,4 @@ main { display: flex; flex-direction: column; min-height: 100dvh; overflow: clip
 .night { background-color: #8fa6b4 }
 .shaken { background-color: #f0b9b0; animation: shake 0.12s 5 }
 
-/* An evening leaves room below for the éclairs and their labels. Its card gets what's left after the
-   sign and the rail, which are taller in some fonts. */
-@media (min-width: 60rem) and (min-height: 36rem) {
-  .kitchen:has(:global(.evening)) { max-height: calc(100dvh - 11rem) }
-  .wall { min-height: 0 }
-}
-
 @keyframes shake { 25% { translate: -5px 2px } 75% { translate: 5px -2px } }

@@ -2,6 +2,7 @@ import widgets/shortcuts
 import ./cards/card { Card }
 import ./counter { Counter }
 import ./help { commands }
+import ./in_sight { kitchen_classes }
 import ./masthead { Masthead }
 import ./notice { Notice }
 import ./questions { Questions }
@@ -28,7 +29,7 @@ view Page() {
   }
 
   <main class="light" on.keydown={press(event)}>
-    <div class="kitchen">
+    <div class="kitchen {kitchen_classes(state.current, state.trouble is not none)}">
       <Masthead week={state.week} today={state.current.day}><Toolbar/></Masthead>
       <div
         class="wall"

@@ -34,21 +34,6 @@
 @keyframes gulp { 40% { scale: 1.06 0.93 } 70% { scale: 0.98 1.03 } }
 @keyframes rant { 50% { rotate: 2deg; scale: 1.04 } }
 
-/* An evening's card shrinks to the room that the kitchen has. A busy one spreads over the right wing,
-   where nobody is standing. */
-@media (min-width: 60rem) and (min-height: 36rem) {
-  .evening { grid-template-rows: minmax(0, 1fr); min-height: 0 }
-  .evening .middle { display: flex; flex-direction: column; max-height: 100% }
-  .evening :global(.story) { grid-template-rows: auto minmax(0, 1fr); min-height: 0 }
-  .busy .middle { grid-area: 1 / 2 / 2 / 4 }
-  .busy .wing:last-child { grid-area: 1 / 3 }
-
-  /* A speech shouldn't need scrolling, so it makes up in width for the room that a notice takes. */
-  .stage:has(:global(.notice)):has(:global(.delivery)) {
-    grid-template-columns: minmax(0, 11rem) minmax(27rem, 53rem) minmax(0, 11rem);
-  }
-}
-
 /* Here a nameplate can be wider than its wing, so it has to grow away from the screen's edge. */
 @media (max-width: 60rem) {
   .nameplate { right: 0 }

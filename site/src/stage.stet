@@ -7,18 +7,10 @@ import ./drawing/splatter { Splatter }
 import ./rules/game { Game, Phase }
 import ./rules/kitchen { Person, Subject }
 
-// An evening with more quiet words and apologies than this needs a wider card.
-const most_conversations_in_narrow_card = 6
-
 pub view Stage(game: Game, children: view()) {
   own = own_mood(game.phase)
-  conversations = game.conversations()
 
-  <div
-    class="stage"
-    class.evening={conversations > 0}
-    class.busy={conversations > most_conversations_in_narrow_card}
-  >
+  <div class="stage">
     <div class="wing">
       <Skylight hour={game.position}/>
       <Figure label="You, looking {own.name}" class="you {own.name}">

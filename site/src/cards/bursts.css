@@ -16,11 +16,9 @@
 .charge { font-size: 1.4rem; font-weight: 700; line-height: 1.15; color: #ffd470 }
 .closing { font-size: 1.2rem; font-weight: 700 }
 
-/* While it's being delivered, the speech fills the card and lands a line at a time. It's set close, so
-   that the longest leaves the éclairs' labels in sight, even under a notice. */
+/* While it's being delivered, the speech fills the card and lands a line at a time. */
 div.delivery { margin: -1.25rem -1.5rem 0 }
-.delivery + footer { margin-bottom: -0.5rem }
-.delivery .speech { gap: 0.3rem; padding-block: 0.7rem; line-height: 1.22; border-radius: 1.1rem 1.1rem 0 0 }
+.delivery .speech { border-radius: 1.1rem 1.1rem 0 0 }
 .delivery p { animation: land 0.3s calc(var(--beat, 0) * 0.55s + 0.2s) backwards }
 .delivery p:nth-child(2) { --beat: 1 }
 .delivery p:nth-child(3) { --beat: 2 }
