@@ -7,9 +7,9 @@ if ! fc-list "DejaVu Serif" | grep -q .; then
   exit 0
 fi
 
-printed=$(scripts/in-dejavu.sh stet eval site/src/cards/evening.stet --for 5m <<'END'
-check_busy_evening(open_save(save_on_evening(24, :thursday, [])), 11); "in sight"
-tab = open_tab("/"); show_save(tab, save_on_evening(24, :thursday, []), :full_storage); check_busy_evening(tab, 11); "in sight"
+printed=$(scripts/in-dejavu.sh stet eval site/src/in_sight.stet --for 5m <<'END'
+check_crowded_evening(tight_in_dejavu, :nothing); "in sight"
+check_crowded_evening(tight_in_dejavu, :full_storage); "in sight"
 END
 )
 echo "$printed"

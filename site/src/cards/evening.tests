@@ -1,7 +1,5 @@
-import test_tabs { BrowserTab, css, open_tab }
-import ../playing {
-  Mishap, answer, carry_on, open_save, show_save, speak, stances, start, swallow, work_day,
-}
+import test_tabs { css }
+import ../playing { answer, carry_on, open_save, speak, stances, start, swallow, work_day }
 import ../rules/kitchen { Subject }
 import ../weeks { save_on_evening }
 
@@ -146,65 +144,6 @@ test "each topic has the class that gives it its subject's color" {
     topics = tab.texts(css(".topic.{subject.name}"))
     expect not topics.is_empty() and topics == tab.texts(css(".topic", showing: subject.label))
   }
-}
-
-fn check_busy_evening(tab: BrowserTab, topics: Int) {
-  tab.set_reduced_motion(true)
-  tab.resize(1280, 800)
-  labels = tab.bounding_boxes(css(".place h2, .amount"))
-  expect labels.size == 8 and labels.all(box => box.y >= 0.0 and box.y + box.height <= 800.0)
-
-  expect tab.count(css(".topic")) == topics
-  buttons = tab.texts(css(".story button")).map(text => css(".story button", text: text))
-  for at, button in buttons {
-    tab.press("tab")
-    expect tab.is_focused(button)
-    place = if at < topics { css(".topics") } else { css(".story footer") }
-    expect tab.bounding_box(button).overlaps(tab.bounding_box(place))
-  }
-
-  // The pointer can't hover over a button that's covered or cut off.
-  for button in buttons { tab.hover(button) }
-  expect tab.bounding_boxes(css(".place h2, .amount")) == labels
-
-  // This is the last choice before “Just go home”.
-  tab.click(buttons[buttons.size - 2])
-  expect tab.count(css(".topic")) == 0
-}
-
-test "a busy evening leaves the éclairs' labels in sight, and every topic in reach" {
-  set_time_limit(120s)
-  check_busy_evening(open_save(save_on_evening(74, :thursday, [])), 16)
-}
-
-test "they stay in sight with a notice above it" {
-  set_time_limit(120s)
-  tab = open_tab("/")
-  show_save(tab, save_on_evening(74, :thursday, []), :refused_move)
-  check_busy_evening(tab, 16)
-}
-
-// With its three apologies, this was the busiest in a search of 50,000 weeks.
-test "they stay in sight on the busiest evening that's known" {
-  set_time_limit(120s)
-  said = [
-    "the wet pans", "the chocolate", "the wedding tower", "the four o’clock start", "the magazine",
-    "the birthday dinner", "the work experience", "the good whisk", "the big bowl",
-  ]
-  check_busy_evening(open_save(save_on_evening(151_393, :sunday, said)), 19)
-}
-
-test "they stay in sight with apologies too" {
-  set_time_limit(120s)
-  check_busy_evening(open_save(save_on_evening(257, :sunday, [])), 17)
-}
-
-test "they stay in sight where a wide font crowds them, whether or not moves are being saved" {
-  set_time_limit(120s)
-  tab = open_tab("/")
-  show_save(tab, save_on_evening(24, :thursday, []), each(Mishap.nothing, Mishap.full_storage))
-  expect tab.texts(css(".apology b")) == ["Apologize to Bastien"]
-  check_busy_evening(tab, 11)
 }
 
 test "a topic's warning that it ends the job is at the top of its button" {
