@@ -3,6 +3,26 @@ import ./playing { answer, carry_on, speak, start, swallow }
 
 with test_tabs
 
+test "the first Monday goes as README.md shows" {
+  tab = start()
+  expect tab.has_text(css(".story"), "It is your lemon tart.")
+  tab.click(css(".choice", showing: "Swallow it"))
+  expect tab.is_visible("You pipe 3 units into the Credit éclair.")
+  tab.click("Carry on")
+  swallow(tab, times: 3)
+  expect tab.texts(css(".credit .amount")) == ["9 of 8"]
+
+  tab.click("Try to hold it in")
+  expect tab.texts(css(".speech p"))[..3] == [
+    "Oh, are we discussing who did what? Good. Let’s.",
+    "You’ll do, Pim. You’re nearest.",
+    "I mind about the lemon tart and the royal “we”.",
+  ]
+  tab.click("Breathe")
+  expect tab.is_visible("−3 goodwill with Pim")
+  expect tab.is_visible("Pim is hurt, until you apologize.")
+}
+
 test "a retort shows both its prices, and saying it gets a comeback" {
   tab = start()
   expect tab.texts(css(".choice small"))
